@@ -1,0 +1,39 @@
+// Small grids for tests, written as rows of marks with a slash between them.
+import ./grid { Grid, Matter }
+
+pub table Mark  | symbol: Str | matter: Matter {
+  air           | "."         | :air
+  ice           | "#"         | :ice
+  insulation    | "%"         | :insulation
+  first_object  | "A"         | :object(0)
+  second_object | "B"         | :object(1)
+}
+
+// Five rows of four marks, to be generated.
+pub type Scribble = [Mark; 20]
+
+pub fn from_scribble(marks: Scribble) -> Grid { Grid.of(4, 5, marks.map(mark => mark.matter)) }
+
+pub fn from_text(text: Str) -> Grid {
+  rows = text.split('/').list()
+  var matter = List<Matter>()
+  for row in rows {
+    for symbol in row.chars {
+      mark = Mark.all.first_where(each => each.symbol == "{symbol}") else panic("an unknown mark")
+      matter.push(mark.matter)
+    }
+  }
+
+  Grid.of(rows[0].size, rows.size, matter)
+}
+
+pub fn to_text(grid: Grid) -> Text {
+  var text = ""
+  for index, cell in grid.cells {
+    if index > 0 and index % grid.width == 0 { text.add("/") }
+    mark = Mark.all.first_where(each => each.matter == cell.matter) else panic("a third object")
+    text.add(mark.symbol)
+  }
+
+  text
+}
