@@ -1,0 +1,100 @@
+import ./sketches
+
+const example = """
+  // Everything that a drawing can have.
+  title: Two   finds
+  cell: 5 mm
+  room: 18 °C
+  warm: 55C
+  ice: -4 C
+  K: metal #d9a441 Brass key: small
+  é: wood Twig
+
+  picture:
+    vv
+
+  > #K#%
+  ..#é#% <
+  ==^^====
+
+  // The end.
+  """
+
+test "reads the settings, the objects, the picture and the warm sides" {
+  drawing = parse(example)
+  expect drawing.title == "Two finds"
+  expect drawing.conditions == Conditions { cell_size: 5, room: 18, warm: 55, ice: -4 }
+  expect drawing.objects == [
+    Object { mark: 'K', name: "Brass key: small", material: :metal, color: 0xd9a441 },
+    Object { mark: 'é', name: "Twig", material: :wood, color: none },
+  ]
+  expect sketches.to_text(drawing.grid) == "......../......../..#A#%../..#B#%.."
+  expect drawing.warm_sides == WarmSides {
+    left: Set.of([2]),
+    right: Set.of([3]),
+    top: Set.of([2, 3]),
+    tray: Set.of([2, 3]),
+  }
+}
+
+test "a file from Windows reads the same" {
+  expect parse("\u{feff}" + example.replace("\n", "\r\n")) == parse(example)
+}
+
+test "only the picture is needed" {
+  expect parse("picture:\n#\n=").conditions
+    == Conditions { cell_size: 3, room: 21, warm: 40, ice: -15 }
+}
+
+// The lines are written with a bar between them.
+fn mistake_in(lines: Str) -> Text {
+  _ = parse(lines.replace("|", "\n")) catch e { return "{e.line}: {e.message}" }
+  "none"
+}
+
+test "a mistake in a setting is reported with its line" {
+  expect mistake_in("") == "1: expected a line that says \"picture:\""
+  expect mistake_in("|hello|picture:") == "2: expected a setting or an object, as in \"room: 21 C\""
+  expect mistake_in("rom: 3 C|picture:")
+    == "1: expected title, cell, room, warm, ice or an object's letter"
+  expect mistake_in("room: 3 C|room: 4 C|picture:") == "2: room was already given on line 1"
+  expect mistake_in("room: 70 F|picture:") == "1: expected a whole number from -200 C to 200 C"
+  expect mistake_in("ice: 1 C|picture:") == "1: expected a whole number from -200 C to 0 C"
+  expect mistake_in("cell: 0 mm|picture:") == "1: expected a whole number from 1 mm to 100 mm"
+  expect mistake_in("title: \u{1b}[2J|picture:") == "1: expected a name, with no control characters"
+}
+
+test "a mistake in an object is reported with its line" {
+  expect mistake_in("v: wood Vase|picture:")
+    == "1: an object's mark has to be a digit, or a letter other than v"
+  expect mistake_in("A: Key|picture:")
+    == "1: expected one of metal, stone, glass, shell, bone, plastic, wood, and then a name"
+  expect mistake_in("A: metal|picture:") == "1: expected a name, with no control characters"
+  expect mistake_in("A: metal #fff Key|picture:") == "1: expected a color such as #d9a441"
+  expect mistake_in("|A: metal Key|picture:|#|=") == "2: A isn't in the picture"
+  expect mistake_in("A: metal Key|picture:|#A|A#|==")
+    == "1: A has to be one piece, but the part at row 2, column 1 shares no side with the rest"
+}
+
+test "a mistake in the picture is reported with its line" {
+  expect mistake_in("picture:|#") == "2: the picture has to end with a tray, as in ===="
+  expect mistake_in("picture:|#|=|#") == "4: nothing can be below the tray"
+  expect mistake_in("picture:| #| =") == "3: the tray can have only = and ^ in it"
+  expect mistake_in("picture:|##|=") == "2: this row is longer than the tray"
+  expect mistake_in("picture:|#Z|==") == "2: column 2 has \"Z\", which isn't a known mark"
+  expect mistake_in("picture:|=") == "1: the picture has no ice, which is drawn with #"
+  expect mistake_in("picture:|#>#|===") == "2: the > in column 2 has to be outside the block"
+  expect mistake_in("picture:|<#|==") == "2: the < in column 1 has to be outside the block"
+  expect mistake_in("picture:|#|v|=") == "3: the v in column 1 has to be outside the block"
+}
+
+test "a damaged drawing is read or refused, and never panics" (position: u16, new_byte: u8?) {
+  var bytes = copy example.bytes
+  index = Int(position) % bytes.size
+  if new_byte is some(byte) { bytes[index] = byte } else { bytes.truncate(index) }
+  text = bytes.utf8_lossy()
+  _ = parse(text) catch e {
+    expect 1 <= e.line <= max(text.lines().size, 1)
+    return
+  }
+}
