@@ -1,4 +1,5 @@
 // Small grids for tests, written as rows of marks with a slash between them.
+import ./drawing { Conditions, Drawing, Object, WarmSides }
 import ./grid { Grid, Matter }
 
 pub table Mark  | symbol: Str | matter: Matter {
@@ -36,4 +37,14 @@ pub fn to_text(grid: Grid) -> Text {
   }
 
   text
+}
+
+// A drawing of the grid with large cells, so that it melts in few steps.
+pub fn drawing_of(grid: Grid, conditions: Conditions = Conditions { cell_size: 20 }) -> Drawing {
+  objects = [
+    Object { mark: 'A', name: "Key", material: :metal, color: none },
+    Object { mark: 'B', name: "Twig", material: :wood, color: none },
+  ]
+
+  Drawing { title: "Test", conditions, objects, grid, warm_sides: WarmSides {} }
 }

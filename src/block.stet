@@ -1,0 +1,136 @@
+// The block as it melts, a step of time at a time.
+import ./drawing { Conditions, Drawing, WarmSides }
+import ./gravity
+import ./grid { Cell, Grid }
+import ./heat { Paths }
+import ./substance { Substance }
+import ./surfaces
+
+pub type Block {
+  pub readonly grid: Grid,
+  pub readonly elapsed: Duration,
+  pub readonly original_ice: Size,
+  pub readonly melted_ice: Size,
+  conditions: Conditions,
+  warm_sides: WarmSides,
+  paths: Paths,
+
+  // These three have an item for each origin.
+  substances: List<Substance>,
+  heats: List<Int>,
+  temperatures: List<Int>,
+}
+  // Every cell of the original ice is either still frozen or melted.
+  claim @grid.cells.count(cell => cell.matter is :ice) + @melted_ice == @original_ice
+  // Whenever a step begins, all that's left has a connection to the tray.
+  claim gravity.is_at_rest(@grid)
+
+// Anything that was drawn in mid-air has fallen before the clock starts.
+pub fn Block.new(drawing: Drawing) -> Block {
+  claim result.original_ice == drawing.grid.cells.count(cell => cell.matter is :ice)
+  claim result.melted_ice == 0
+
+  substances = drawing.grid.cells.map(cell => match cell.matter {
+    :ice | :air => substance.ice  // No path leads to air, so its substance is never used.
+    :insulation => substance.foam
+    :object(index) => drawing.objects[index].material.substance
+  })
+
+  var grid = drawing.grid
+  gravity.settle(edit grid)
+  Block {
+    elapsed: 0s,
+    original_ice: grid.cells.count(cell => cell.matter is :ice),
+    melted_ice: 0,
+    conditions: drawing.conditions,
+    warm_sides: drawing.warm_sides,
+    paths: surfaces.find_paths(grid, substances, drawing.conditions, drawing.warm_sides),
+    heats: substances.map(each => heat.heat_at(each, drawing.conditions.ice)),
+    temperatures: List.filled(substances.size, drawing.conditions.ice * heat.degree),
+    substances,
+    grid,
+  }
+}
+
+pub fn Block.frozen_ice(self) -> Size {
+  claim result + @melted_ice == @original_ice
+
+  @grid.cells.count(cell => cell.matter is :ice)
+}
+
+pub fn Block.has_ice(self) -> Bool { @melted_ice < @original_ice }
+
+pub fn Block.step_length(self) -> Duration { surfaces.step_length(@conditions.cell_size) }
+
+// How far a cell of ice is on its way to melting, from 0 to 1.
+pub fn Block.thaw_of(self, cell: Cell) -> F64 {
+  F64(max(@heats[cell.origin], 0)) / F64(heat.melting_heat)
+}
+
+// Spreads heat, drains what has melted and drops what that leaves unsupported. Returns whether the
+// block's shape changed.
+pub fn Block.step(edit self) -> Bool {
+  claim @original_ice == old @original_ice
+  claim @melted_ice == old @melted_ice + (old @grid).cells.count(cell => has_melted(cell, @heats))
+  claim result or @grid == old @grid
+
+  @elapsed += @step_length()
+  heat.flow(edit @heats, @temperatures, @paths)
+  if not take_temperatures(@grid, @substances, @heats, edit @temperatures) { return false }
+
+  @melted_ice += drain(edit @grid, @heats)
+  gravity.settle(edit @grid)
+  @paths = surfaces.find_paths(@grid, @substances, @conditions, @warm_sides)
+  true
+}
+
+spec fn has_melted(cell: Cell, heats: [Int]) -> Bool {
+  cell.matter is :ice and (heats.get(cell.origin) else 0) >= heat.melting_heat
+}
+
+// Returns whether any ice has melted, which saves a second pass over the grid in every step.
+fn take_temperatures(
+  grid: Grid,
+  substances: [Substance],
+  heats: [Int],
+  edit temperatures: [Int],
+) -> Bool {
+  claim result == grid.cells.any(cell => has_melted(cell, heats))
+
+  var any_melted = false
+  for cell in grid.cells {
+    at = cell.origin
+    match cell.matter {
+      :air => {}
+      :ice => {
+        temperatures[at] = heat.temperature_of_ice(heats[at])
+        if heats[at] >= heat.melting_heat { any_melted = true }
+      }
+      :insulation | :object(_) => temperatures[at] = heat.temperature_of(substances[at], heats[at])
+    }
+  }
+
+  any_melted
+}
+
+// The water runs off at once, and takes its heat with it. Returns how many cells that empties.
+fn drain(edit grid: Grid, heats: [Int]) -> Size {
+  claim result == (old grid).cells.count(cell => has_melted(cell, heats))
+  claim grid.cells.size == (old grid).cells.size
+  claim every index, was in (old grid).cells {
+    grid.cells[index].matter == if has_melted(was, heats) { :air } else { was.matter }
+  }
+
+  claim grid.cells.count(cell => cell.matter is :ice) + result
+    == (old grid).cells.count(cell => cell.matter is :ice)
+
+  var drained: Size = 0
+  for index in 0..grid.cells.size {
+    if grid.cells[index].matter is :ice and heats[grid.cells[index].origin] >= heat.melting_heat {
+      grid.cells[index].matter = :air
+      drained += 1
+    }
+  }
+
+  drained
+}
