@@ -1,0 +1,132 @@
+// Watches the block melt, and notes when each object appears and when it comes free.
+import ./air
+import ./block { Block }
+import ./drawing { Drawing }
+import ./grid { Grid, Matter }
+
+// When something happened, and how many cells of ice had melted by then.
+pub data Milestone { time: Duration, melted_ice: Size }
+
+pub type Fate =
+  | hidden
+  | showing(appeared: Milestone)
+  | free(appeared: Milestone, released: Milestone)
+
+pub fn Fate.appearance(self) -> Milestone? {
+  match self {
+    :hidden => none
+    :showing(appeared) | :free(appeared, _) => appeared
+  }
+}
+
+pub fn Fate.release(self) -> Milestone? {
+  match self {
+    :hidden | :showing(_) => none
+    :free(_, released) => released
+  }
+}
+
+// `fates` has an item for each of the drawing's objects.
+pub type Exhibit { pub readonly block: Block, pub readonly fates: List<Fate> }
+  // An object that's still waiting to be released has ice against it.
+  claim every object, fate in @fates { fate is :free(..) or touches_ice(@block.grid, object) }
+
+pub fn Exhibit.new(drawing: Drawing) -> Exhibit {
+  claim result.fates.size == drawing.objects.size
+  claim every object, fate in result.fates {
+    if fate is :free(..) { not touches_ice(result.block.grid, object) }
+  }
+
+  block = Block.new(drawing)
+  fates = observe(block, List.filled(drawing.objects.size, Fate.hidden))
+  Exhibit { block, fates }
+}
+
+// Takes every whole step that fits before `time`, but stops when the last of the ice has melted.
+pub fn Exhibit.run_until(edit self, time: Duration) {
+  while @block.has_ice() and @block.elapsed + @block.step_length() <= time { @step() }
+}
+
+fn Exhibit.step(edit self) {
+  // An object is released only when no ice touches it, and the time that's noted is now.
+  claim @fates.size == (old @fates).size
+  claim every object, fate in @fates {
+    if fate is :free(_, released) and (old @fates)[object] is not :free(..) {
+      not touches_ice(@block.grid, object) and released.time == @block.elapsed
+    }
+  }
+
+  if @block.step() { @fates = observe(@block, @fates) }
+}
+
+fn observe(block: Block, fates: [Fate]) -> List<Fate> {
+  is_reached = air.find_reached(block.grid)
+  now = Milestone { time: block.elapsed, melted_ice: block.melted_ice }
+  List.filled_by(fates.size, object => {
+    if fates[object] is :free(..) { return fates[object] }
+    is_bare = is_in_open_air(block.grid, is_reached, object)
+    fates[object].next(now, is_bare, is_held: is_touched(block.grid, object))
+  })
+}
+
+fn Fate.next(self, now: Milestone, is_bare: Bool, is_held: Bool) -> Fate {
+  // What has been noted is never changed.
+  claim if @appearance() is not none { result.appearance() == @appearance() }
+  claim if @release() is not none { result.release() == @release() }
+
+  match self {
+    :hidden if not is_held => :free(now, now)
+    :hidden if is_bare => :showing(now)
+    :showing(appeared) if not is_held => :free(appeared, now)
+    else => self
+  }
+}
+
+fn is_in_open_air(grid: Grid, is_reached: [Bool], object: Size) -> Bool {
+  for index, cell in grid.cells {
+    if cell.matter == :object(object) and is_reached[index] { return true }
+  }
+
+  false
+}
+
+// Whether any cell of ice shares a side or a corner with any cell of the object.
+spec fn touches_ice(grid: Grid, object: Int) -> Bool {
+  any y in 0..grid.height {
+    any x in 0..grid.width {
+      grid.matter_at(x, y) is :object(found) and found == object and is_near_ice(grid, x, y)
+    }
+  }
+}
+
+spec fn is_near_ice(grid: Grid, x: Int, y: Int) -> Bool {
+  any ice_y in 0..grid.height {
+    any ice_x in 0..grid.width {
+      grid.matter_at(ice_x, ice_y) is :ice and (ice_x - x).abs() <= 1 and (ice_y - y).abs() <= 1
+    }
+  }
+}
+
+fn is_touched(grid: Grid, object: Size) -> Bool {
+  claim result == touches_ice(grid, object)
+
+  for y in 0..grid.height {
+    for x in 0..grid.width {
+      if grid.matter_at(x, y) == :object(object) and has_ice_around(grid, x, y) { return true }
+    }
+  }
+
+  false
+}
+
+fn has_ice_around(grid: Grid, x: Size, y: Size) -> Bool {
+  claim result == is_near_ice(grid, x, y)
+
+  for near_y in y - 1..y + 2 {
+    for near_x in x - 1..x + 2 {
+      if grid.matter_at(near_x, near_y) is :ice { return true }
+    }
+  }
+
+  false
+}
