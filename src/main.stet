@@ -1,20 +1,29 @@
-// thaw DRAWING
+// thaw DRAWING [--out FOLDER]
 import cli
 import io
 import system
 import ./drawing { Drawing }
 import ./exhibit { Exhibit }
+import ./frame
 import ./timeline
 
 type TimeLimit = Duration where it >= 0s, "can't be negative"
 
+// Frames are numbered with four digits, so that their names sort in order.
+type FrameCount = Int where 2 <= it <= 10_000
+
 // Melts the block of ice in DRAWING, and prints when each object appears and comes free.
 data Options {
   drawing: cli.File,
+  out: cli.File?,           // save the frames and timeline.txt in this folder
+  frames: FrameCount = 60,  // how many frames, evenly spaced from the start to the end
+  scale: frame.Scale?,      // pixels for each cell, in place of what fits in 800 by 480
   until: TimeLimit = 168h,  // stop after this long, even if there's ice left
 }
 
-Options is cli.Cli { drawing as "DRAWING", until as "--until TIME" }
+Options is cli.Cli {
+  drawing as "DRAWING", out as "-o --out FOLDER", until as "--until TIME"
+}
 
 // Each case holds the message for the user.
 type Failure = bad_drawing(Text) | unreadable(Text) | unwritable(Text)
@@ -26,10 +35,58 @@ fn read_drawing(file: cli.File) -> Drawing {
   }
 }
 
+fn frame_name(number: Int) -> Text { "frame-{number.zero_pad(4)}.ppm" }
+
+// The number in a name that `frame_name` could have made.
+fn frame_number(name: Str) -> Int? {
+  number = try name.trim_prefix("frame-").trim_suffix(".ppm").to_int()
+  if 0 <= number < 10_000 and name == frame_name(number) { number } else { none }
+}
+
+// The frames can't be spaced until it's known when the melt ends, so this melts the block again.
+fn save_frames(folder: Path, drawn: Drawing, outcome: Exhibit, options: Options) {
+  scale = options.scale else frame.fitting_scale(drawn)
+  var replay = Exhibit.new(drawn)
+  for number in 0..options.frames {
+    replay.run_until(outcome.block.elapsed * number / (options.frames - 1))
+    picture = frame.render(drawn, replay, scale)
+    io.save("{folder}/{frame_name(number)}", picture.to_ppm(), durable: false)
+  }
+
+  // The last frames of an earlier, longer run would end up in this one's video.
+  for name in io.list_names(folder) {
+    if frame_number(name) is some(number) and number >= options.frames {
+      io.remove("{folder}/{name}")
+    }
+  }
+}
+
+// The timeline goes first and comes back last, so a folder that has one holds a whole time-lapse.
+fn save_all(folder: Path, drawn: Drawing, outcome: Exhibit, options: Options) {
+  timeline_file: Path = "{folder}/timeline.txt"
+  io.make_folders(folder)
+  for name in io.list_names(folder) {
+    is_ours = name == "timeline.txt" or frame_number(name) is not none
+    if is_ours and io.is_same_file(options.drawing.path(), "{folder}/{name}") {
+      fail Failure.unwritable("the output would be saved over the drawing")
+    }
+  }
+
+  io.remove(timeline_file)
+  save_frames(folder, drawn, outcome, options)
+  io.save(timeline_file, timeline.report(drawn, outcome))
+}
+
 fn run(options: Options) {
   drawn = read_drawing(options.drawing)
   var outcome = Exhibit.new(drawn)
   outcome.run_until(options.until)
+  if options.out is some(out) {
+    save_all(out.path(), drawn, outcome, options) catch io.Error(e) {
+      fail Failure.unwritable("{e}")
+    }
+  }
+
   report = timeline.report(drawn, outcome)
   io.with_stdout(add => add(report)) catch e { fail Failure.unwritable("{e}") }
 }

@@ -1,0 +1,134 @@
+// Lays out one frame: the scene, and under it the tray and the basin that the water drains into.
+import shading { vec2 }
+import ./canvas { Area, Canvas, color }
+import ./drawing { Drawing }
+import ./exhibit { Exhibit }
+import ./scene { Scene, warm_color }
+
+pub type Scale = Int where 1 <= it <= 32
+
+// Sizes are in pixels.
+const margin = 24
+const min_width = 560
+const tray_height = 8
+const basin_height = 44
+const heater_width = 6
+
+const panel_color = color(0x0a1020)
+const steel_color = color(0x8d9bb0)
+const basin_color = color(0x111c33)
+const water_color = color(0x3d9be0)
+
+// The largest scale at which the scene fits in 800 by 480 pixels, if there is one.
+pub fn fitting_scale(drawing: Drawing) -> Scale {
+  min(800 / drawing.grid.width, 480 / drawing.grid.height).clamp(1, 32)
+}
+
+// `cells` is where the grid is drawn.
+type Layout { width: Size, height: Size, scale: Scale, cells: Area, basin: Area }
+
+fn Layout.new(drawing: Drawing, scale: Scale) -> Layout {
+  grid_width = drawing.grid.width * scale
+  grid_height = drawing.grid.height * scale
+
+  // Most video encoders need both sizes to be even.
+  width = max(grid_width + 2 * margin, min_width).round_up(2)
+  cells = Area { x: (width - grid_width) / 2, y: margin, width: grid_width, height: grid_height }
+  basin = Area { ..cells, y: cells.y + grid_height + tray_height, height: basin_height }
+  height = (basin.y + basin.height + margin).round_up(2)
+  Layout { width, height, scale, cells, basin }
+}
+
+pub fn render(drawing: Drawing, exhibit: Exhibit, scale: Scale) -> Canvas {
+  layout = Layout(drawing, scale)
+  var canvas = Canvas(layout.width, layout.height, panel_color)
+  draw_scene(edit canvas, layout, Scene(drawing, exhibit, scale))
+  draw_tray(edit canvas, layout)
+  draw_heaters(edit canvas, layout, drawing)
+  draw_water(edit canvas, layout, exhibit)
+  canvas
+}
+
+fn draw_scene(edit canvas: Canvas, layout: Layout, scene: Scene) {
+  cells = layout.cells
+  area = Area { x: 0, y: cells.y - margin, width: layout.width, height: cells.height + margin }
+  canvas.shade(area, (x, y) => {
+    scene.color_at(vec2(F32(x - cells.x) + 0.5, F32(y - cells.y) + 0.5) / F32(layout.scale))
+  })
+}
+
+fn draw_tray(edit canvas: Canvas, layout: Layout) {
+  basin = layout.basin
+  top = basin.y - tray_height
+  walls = Area {
+    x: basin.x - 3,
+    y: top,
+    width: basin.width + 6,
+    height: tray_height + basin.height + 3,
+  }
+
+  canvas.fill(walls, steel_color)
+  canvas.fill(basin, basin_color)
+  for x in basin.x + 5..basin.x + basin.width - 3 by 12 {
+    canvas.fill(Area { x, y: top + 3, width: 3, height: tray_height - 3 }, basin_color)
+  }
+}
+
+fn draw_heaters(edit canvas: Canvas, layout: Layout, drawing: Drawing) {
+  cells = layout.cells
+  scale = layout.scale
+  warm = drawing.warm_sides
+  for row in warm.left {
+    canvas.fill(
+      Area { x: 0, y: cells.y + row * scale, width: heater_width, height: scale },
+      warm_color,
+    )
+  }
+
+  for row in warm.right {
+    x = layout.width - heater_width
+    canvas.fill(
+      Area { x, y: cells.y + row * scale, width: heater_width, height: scale },
+      warm_color,
+    )
+  }
+
+  for column in warm.top {
+    y = cells.y - margin
+    canvas.fill(
+      Area { x: cells.x + column * scale, y, width: scale, height: heater_width },
+      warm_color,
+    )
+  }
+
+  for column in warm.tray {
+    y = cells.y + cells.height
+    canvas.fill(
+      Area { x: cells.x + column * scale, y, width: scale, height: tray_height },
+      warm_color,
+    )
+  }
+}
+
+// The basin is a gauge, which is nearly full when all the ice has melted.
+fn draw_water(edit canvas: Canvas, layout: Layout, exhibit: Exhibit) {
+  block = exhibit.block
+  basin = layout.basin
+  if block.melted_ice == 0 { return }
+
+  depth = ((basin.height - 6) * block.melted_ice).ceil_div(block.original_ice)
+  surface = basin.y + basin.height - depth
+  canvas.fill(Area { ..basin, y: surface, height: depth }, water_color, 0.7)
+  canvas.fill(Area { ..basin, y: surface, height: 1 }, shading.white, 0.5)
+
+  // Drops fall from some of the ice that's on the tray, in other places in each frame.
+  for column in 0..block.grid.width {
+    seed = block.elapsed.seconds() * 131 + column * 2
+    if block.grid.matter_at(column, block.grid.height - 1) is :ice and shading.random(seed) < 0.2 {
+      fallen =
+        (shading.random(seed + 1) * F32(surface - basin.y - 5)).to_int_clamped(0, basin.height)
+      x = basin.x + column * layout.scale + layout.scale / 2 - 1
+      canvas.fill(Area { x, y: basin.y + fallen, width: 2, height: 5 }, water_color)
+    }
+  }
+}
