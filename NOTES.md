@@ -7,9 +7,10 @@ SPEC.md is a short brief, so these were decided here. The owner may want them ot
   ice touches it". So an object that lies loose on top of the block isn't released yet.
 - **When has an object appeared, if ice is clear?** When air from the room first reaches one of its
   sides. A sealed bubble doesn't count. An object that comes free in a sealed hollow appears then.
-- **What is a connection to the tray?** A chain of cells, each of which lies on the next or is stuck
-  to one of its sides. Ice sticks to anything, insulation to insulation, and an object only to
-  itself. Corners hold nothing. Balance is ignored, so pieces fall straight down and never tip.
+- **What is a connection to the tray?** A chain of cells, each of which lies on the next or has been
+  stuck to one of its sides from the start. Ice carries all that's frozen to it. An object carries
+  itself and ice. Insulation carries only insulation, so a block slides down a wall of it. Corners
+  hold nothing. Balance is ignored, so pieces fall straight down and never tip.
 - **How true are the times?** They come from handbook values, and haven't been compared with a real
   block. Trust the order more than the clock.
 

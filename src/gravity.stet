@@ -3,19 +3,32 @@ import ./grid { Grid, Matter }
 
 part proofs/gravity
 
-// Ice freezes onto anything. Other things hold only to more of themselves.
-fn stick_together(a: Matter, b: Matter) -> Bool { a is :ice or b is :ice or a == b }
+// Whether one cell can carry another that was drawn beside or below it. Ice carries whatever is
+// frozen to it, and hangs from an object, but slides off insulation.
+table can_carry(holder: Matter, carried: Matter) -> Bool {
+  :ice         | _              => true
+  :object(_)   | :ice           => true
+  :object(own) | :object(other) => own == other
+  :insulation  | :insulation    => true
+  _            | _              => false
+}
+
+// Pieces that only meet after a fall don't freeze together.
+fn were_drawn_together(grid: Grid, a: Size, b: Size) -> Bool {
+  grid.cells[a].origin - grid.cells[b].origin == a - b
+}
 
 fn is_on_tray(grid: Grid, cell: Int) -> Bool {
   grid.is_solid(cell) and cell >= grid.cells.size - grid.width
 }
 
-// Whether `cell` lies on `holder`, or is stuck to one of its sides.
+// Whether `cell` lies on `holder`, or has been stuck to one of its sides from the start.
 fn holds(grid: Grid, holder: Int, cell: Int) -> Bool {
   if not (grid.is_solid(holder) and grid.is_solid(cell)) { return false }
   if holder - cell == grid.width { return true }
   grid.are_neighbors(holder, cell)
-    and stick_together(grid.cells[holder].matter, grid.cells[cell].matter)
+    and were_drawn_together(grid, holder, cell)
+    and can_carry(grid.cells[holder].matter, grid.cells[cell].matter)
 }
 
 // Whether a chain of `links` holds leads from the tray to `cell`.
@@ -139,4 +152,15 @@ pub fn settle(edit grid: Grid) {
   claim grid.width == old grid.width and grid.height == old grid.height
 
   while drop_one_row(edit grid) {}
+}
+
+// A fall breaks nothing. Two neighbors of the same matter that were drawn together are both
+// connected or both loose, so they fall as one.
+pub proof fn pieces_fall_whole(grid: Grid, a: Size, b: Size) {
+  require grid.are_neighbors(a, b), grid.is_solid(a), grid.cells[a].matter == grid.cells[b].matter
+  require grid.cells[a].origin - grid.cells[b].origin == a - b
+  claim is_connected(grid, a) == is_connected(grid, b)
+
+  holding_connects(grid, a)
+  holding_connects(grid, b)
 }

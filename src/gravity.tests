@@ -17,14 +17,24 @@ test "an overhang stays up, and so does what's frozen under it" {
 }
 
 test "a corner holds nothing, and neither does the far end of a row" {
-  expect settled(".#/#./#.") == "../##/#."
+  expect settled(".#/#./#.") == "../#./##"
   expect settled("..#/#../#..") == ".../#../#.#"
 }
 
-test "an object slides past a wall or another object, and ice freezes to them" {
+test "an object slides past a wall or another object" {
   expect settled("%A/%./%.") == "%./%./%A"
   expect settled("BA/B./B.") == "B./B./BA"
-  expect settled("%#/%./%.") == "%#/%./%."
+}
+
+test "ice hangs from an object and carries a patch of insulation, but slides down a wall of it" {
+  expect settled("A#/A./A.") == "A#/A./A."
+  expect settled("#%/#./#.") == "#%/#./#."
+  expect settled("%#/%./%.") == "%./%./%#"
+}
+
+test "a falling piece doesn't freeze to what it brushes past" {
+  expect settled(".#/#./#./#.") == "../#./#./##"
+  expect settled(".A/#./#./#.") == "../#./#./#A"
 }
 
 test "an object doesn't hold up the insulation that hangs below it" {
@@ -35,41 +45,40 @@ test "a piece inside another falls with it, and then on its own" {
   expect settled("%%%/%A%/%.%/%%%/...") == ".../%%%/%.%/%A%/%%%"
 }
 
-// The plain version marks what's held until nothing changes, and then redraws the rest lower down.
-fn plainly_settled(take rows: List<List<Matter>>) -> List<List<Matter>> {
+// The plain version keeps the drawing as it is, and notes how far each of its cells has fallen. It
+// marks what's held until nothing changes, and then lets the rest fall one row further.
+fn plainly_settled(drawn: [Matter]) -> List<Matter> {
+  solids = List.filled_by(20, at => at).filter(at => drawn[at] is not :air)
+  var fallen = [0; 20]
   loop {
-    var held = Set<(Int, Int)>()
-    for _ in 0..20 {
-      for y, row in rows {
-        for x, here in row {
-          if here is :air { continue }
-          if y == rows.size - 1 or held.has((x, y + 1)) { held.add((x, y)) }
-          for (other_x, other_y) in [(x - 1, y), (x + 1, y), (x, y - 1)] {
-            if not held.has((other_x, other_y)) { continue }
-            other = rows[other_y][other_x]
-            if here is :ice or other is :ice or here == other { held.add((x, y)) }
-          }
+    var held = Set.of(solids.filter(at => at / 4 + fallen[at] == 4))
+    for _ in solids {
+      for holder in held.keys() {
+        for at in solids {
+          across = (at % 4 - holder % 4).abs()
+          lies_on = across == 0 and at / 4 + fallen[at] + 1 == holder / 4 + fallen[holder]
+          is_joined = across + (at / 4 - holder / 4).abs() == 1 and fallen[at] == fallen[holder]
+          sticks = drawn[holder] is :ice
+            or drawn[holder] == drawn[at]
+            or (drawn[at] is :ice and drawn[holder] is not :insulation)
+          if lies_on or (is_joined and sticks) { held.add(at) }
         }
       }
     }
 
-    var next = List.filled(rows.size, List.filled(4, Matter.air))
-    for y, row in rows {
-      for x, here in row {
-        if here is not :air {
-          next[if held.has((x, y)) { y } else { y + 1 }][x] = here
-        }
-      }
+    if held.size == solids.size { break }
+    for at in solids {
+      if not held.has(at) { fallen[at] += 1 }
     }
-
-    if next == rows { return rows }
-    rows = next
   }
+
+  var cells = List.filled(20, Matter.air)
+  for at in solids { cells[at + 4 * fallen[at]] = drawn[at] }
+  cells
 }
 
 test "falling agrees with a plain version" (marks: sketches.Scribble) {
   var grid = sketches.from_scribble(marks)
   settle(edit grid)
-  rows = List.filled_by(5, y => List.filled_by(4, x => marks[y * 4 + x].matter))
-  expect grid.cells.map(cell => cell.matter) == plainly_settled(rows).flat_map(row => row)
+  expect grid.cells.map(cell => cell.matter) == plainly_settled(marks.map(mark => mark.matter))
 }

@@ -32,10 +32,10 @@ test "prints the timeline" with scenarios {
 
            Time  Melted  What happens
         2:15:40      6%  Coin appears
-        4:46:00     62%  Pebble appears
-        4:49:00     68%  Coin comes free
-        6:18:20    100%  Pebble comes free
-        6:18:20    100%  The last of the ice melts
+        4:59:20     75%  Coin comes free
+        5:07:00     81%  Pebble appears
+        6:25:40    100%  Pebble comes free
+        6:25:40    100%  The last of the ice melts
 
         Cells of ice: 16 at the start, 16 melted, 0 still frozen.
 
@@ -86,7 +86,7 @@ test "saves the timeline, and frames that are evenly spaced from the start to th
     expect outcome == run_command("pair") and read_file("show/timeline.txt") == outcome.stdout
 
     var expected = Exhibit.new(drawn)
-    for number, time in [0s, 3h + 9m + 10s, 6h + 18m + 20s] {
+    for number, time in [0s, 3h + 12m + 50s, 6h + 25m + 40s] {
       expected.run_until(time)
       expect saved_frame(number) == frame.render(drawn, expected, 2).to_ppm()
     }
