@@ -1,15 +1,20 @@
-// Lays out one frame: the scene, and under it the tray and the basin that the water drains into.
+// Lays out one frame. From the top down it has the heading, the scene, the tray, the basin that the
+// water drains into, and the chart.
 import shading { vec2 }
 import ./canvas { Area, Canvas, color }
+import ./chart
 import ./drawing { Drawing }
 import ./exhibit { Exhibit }
+import ./font
 import ./scene { Scene, warm_color }
+import ./timeline
 
 pub type Scale = Int where 1 <= it <= 32
 
 // Sizes are in pixels.
 const margin = 24
-const min_width = 560
+const min_width = 640
+const heading_height = 46
 const tray_height = 8
 const basin_height = 44
 const heater_width = 6
@@ -25,7 +30,7 @@ pub fn fitting_scale(drawing: Drawing) -> Scale {
 }
 
 // `cells` is where the grid is drawn.
-type Layout { width: Size, height: Size, scale: Scale, cells: Area, basin: Area }
+type Layout { width: Size, height: Size, scale: Scale, cells: Area, basin: Area, chart: Area }
 
 fn Layout.new(drawing: Drawing, scale: Scale) -> Layout {
   grid_width = drawing.grid.width * scale
@@ -33,20 +38,57 @@ fn Layout.new(drawing: Drawing, scale: Scale) -> Layout {
 
   // Most video encoders need both sizes to be even.
   width = max(grid_width + 2 * margin, min_width).round_up(2)
-  cells = Area { x: (width - grid_width) / 2, y: margin, width: grid_width, height: grid_height }
+  cells = Area {
+    x: (width - grid_width) / 2,
+    y: heading_height + margin,
+    width: grid_width,
+    height: grid_height,
+  }
+
   basin = Area { ..cells, y: cells.y + grid_height + tray_height, height: basin_height }
-  height = (basin.y + basin.height + margin).round_up(2)
-  Layout { width, height, scale, cells, basin }
+  lanes = Area {
+    x: margin,
+    y: basin.y + basin.height + margin,
+    width: width - 2 * margin,
+    height: drawing.objects.size * chart.lane_height,
+  }
+
+  height = (lanes.y + lanes.height + margin / 2).round_up(2)
+  Layout { width, height, scale, cells, basin, chart: lanes }
 }
 
-pub fn render(drawing: Drawing, exhibit: Exhibit, scale: Scale) -> Canvas {
+// `total` is how long the whole time-lapse lasts.
+pub fn render(drawing: Drawing, exhibit: Exhibit, total: Duration, scale: Scale) -> Canvas {
   layout = Layout(drawing, scale)
   var canvas = Canvas(layout.width, layout.height, panel_color)
+  draw_heading(edit canvas, drawing.title, exhibit)
   draw_scene(edit canvas, layout, Scene(drawing, exhibit, scale))
   draw_tray(edit canvas, layout)
   draw_heaters(edit canvas, layout, drawing)
   draw_water(edit canvas, layout, exhibit)
+  chart.draw(edit canvas, layout.chart, drawing, exhibit, total)
   canvas
+}
+
+fn draw_heading(edit canvas: Canvas, title: Str, exhibit: Exhibit) {
+  block = exhibit.block
+  melted = timeline.percent(block.melted_ice, block.original_ice)
+  progress = "{melted.pad_start(4)} melted {timeline.clock(block.elapsed).pad_start(9)}"
+  width = font.width(progress)
+  right = Area {
+    x: canvas.width - margin - width,
+    y: (heading_height - font.height) / 2,
+    width,
+    height: font.height,
+  }
+
+  font.draw(edit canvas, progress, right, chart.dim_color)
+  font.draw(
+    edit canvas,
+    title,
+    Area { ..right, x: margin, width: right.x - margin - font.advance },
+    shading.white,
+  )
 }
 
 fn draw_scene(edit canvas: Canvas, layout: Layout, scene: Scene) {

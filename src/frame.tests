@@ -17,7 +17,7 @@ const block = """
 // The red, green and blue at the middle of a cell.
 fn cell_color(drawn: Drawing, exhibit: Exhibit, x: Int, y: Int) -> (Int, Int, Int) {
   cells = Layout(drawn, 5).cells
-  pixel_color(render(drawn, exhibit, 5), cells.x + x * 5 + 2, cells.y + y * 5 + 2)
+  pixel_color(render(drawn, exhibit, 100h, 5), cells.x + x * 5 + 2, cells.y + y * 5 + 2)
 }
 
 fn pixel_color(picture: Canvas, x: Int, y: Int) -> (Int, Int, Int) {
@@ -43,13 +43,13 @@ test "at the end the object lies on the tray in its own color, and the basin has
   drawn = drawing.parse(block)
   var exhibit = Exhibit.new(drawn)
   basin = Layout(drawn, 5).basin
-  expect pixel_color(render(drawn, exhibit, 5), basin.x, basin.y + 9).2 < 90
+  expect pixel_color(render(drawn, exhibit, 100h, 5), basin.x, basin.y + 9).2 < 90
 
   exhibit.run_until(100h)
   ruby = cell_color(drawn, exhibit, 4, 4)
   expect ruby.0 > 220 and ruby.1 == 0
   expect cell_color(drawn, exhibit, 4, 1).2 < 90 and cell_color(drawn, exhibit, 1, 5).2 < 90
-  expect pixel_color(render(drawn, exhibit, 5), basin.x, basin.y + 9).2 > 150
+  expect pixel_color(render(drawn, exhibit, 100h, 5), basin.x, basin.y + 9).2 > 150
 }
 
 test "any grid can be laid out at any scale, in a frame whose sizes are even" (

@@ -46,10 +46,11 @@ fn frame_number(name: Str) -> Int? {
 // The frames can't be spaced until it's known when the melt ends, so this melts the block again.
 fn save_frames(folder: Path, drawn: Drawing, outcome: Exhibit, options: Options) {
   scale = options.scale else frame.fitting_scale(drawn)
+  total = outcome.block.elapsed
   var replay = Exhibit.new(drawn)
   for number in 0..options.frames {
-    replay.run_until(outcome.block.elapsed * number / (options.frames - 1))
-    picture = frame.render(drawn, replay, scale)
+    replay.run_until(total * number / (options.frames - 1))
+    picture = frame.render(drawn, replay, total, scale)
     io.save("{folder}/{frame_name(number)}", picture.to_ppm(), durable: false)
   }
 

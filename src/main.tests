@@ -88,7 +88,7 @@ test "saves the timeline, and frames that are evenly spaced from the start to th
     var expected = Exhibit.new(drawn)
     for number, time in [0s, 3h + 12m + 50s, 6h + 25m + 40s] {
       expected.run_until(time)
-      expect saved_frame(number) == frame.render(drawn, expected, 2).to_ppm()
+      expect saved_frame(number) == frame.render(drawn, expected, 6h + 25m + 40s, 2).to_ppm()
     }
 
     expect saved_frame(3) is none and not expected.block.has_ice()

@@ -1,0 +1,74 @@
+// The chart under the scene. Each object has a lane, which fills in as time goes by: dim while the
+// object is hidden, in its own color from when it appears, and up to a white mark where it's freed.
+import shading { Rgb, white }
+import ./canvas { Area, Canvas, color }
+import ./drawing { Drawing }
+import ./exhibit { Exhibit, Fate }
+import ./font
+import ./scene
+import ./timeline
+
+// Sizes are in pixels.
+pub const lane_height = 24
+const max_name_width = 16 * font.advance
+const status_width = 15 * font.advance
+const spacing = 12
+
+pub const dim_color = color(0x8293ad)
+const track_color = color(0x18233b)
+const hidden_color = color(0x3a5578)
+
+// `total` is how long the whole time-lapse lasts.
+pub fn draw(edit canvas: Canvas, area: Area, drawing: Drawing, exhibit: Exhibit, total: Duration) {
+  widest = drawing.objects.map(object => font.width(object.name)).max() else return
+  name_width = min(widest, max_name_width)
+  status_x = area.x + area.width - status_width
+  track_x = area.x + name_width + spacing
+  for index, fate in exhibit.fates {
+    y = area.y + index * lane_height
+    paint = scene.object_color(drawing, index)
+    text_color = if fate is :hidden { dim_color } else { white }
+    name = Area { x: area.x, y, width: name_width, height: font.height }
+    font.draw(edit canvas, drawing.objects[index].name, name, text_color)
+    font.draw(
+      edit canvas,
+      status(fate),
+      Area { ..name, x: status_x, width: status_width },
+      text_color,
+    )
+
+    track = Area { x: track_x, y: y + 2, width: status_x - spacing - track_x, height: 10 }
+    draw_lane(edit canvas, Lane { track, total }, fate, exhibit.block.elapsed, paint)
+  }
+}
+
+fn status(fate: Fate) -> Text {
+  match fate {
+    :hidden => "hidden"
+    :showing(appeared) => "seen {timeline.clock(appeared.time).pad_start(8)}"
+    :free(_, released) => "free {timeline.clock(released.time).pad_start(8)}"
+  }
+}
+
+type Lane { track: Area, total: Duration }
+
+fn Lane.x_at(self, time: Duration) -> Int {
+  if @total == 0s { return @track.x }  // Then everything happens at the start.
+  @track.x + @track.width * time.ms() / @total.ms()
+}
+
+fn Lane.between(self, from: Duration, to: Duration) -> Area {
+  Area { ..@track, x: @x_at(from), width: @x_at(to) - @x_at(from) }
+}
+
+fn draw_lane(edit canvas: Canvas, lane: Lane, fate: Fate, now: Duration, paint: Rgb) {
+  appeared = fate.appearance()?.time else now
+  released = fate.release()?.time else now
+  canvas.fill(lane.track, track_color)
+  canvas.fill(lane.between(0s, appeared), hidden_color)
+  canvas.fill(lane.between(appeared, released), paint)
+  if fate is :free(..) {
+    mark = Area { x: lane.x_at(released) - 1, y: lane.track.y - 3, width: 3, height: 16 }
+    canvas.fill(mark, white)
+  }
+}

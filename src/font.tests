@@ -1,0 +1,20 @@
+fn drawn(text: Str) -> List<u8> {
+  var canvas = Canvas(5 * advance, height, shading.black)
+  draw(edit canvas, text, Area { x: 0, y: 0, width: 5 * advance, height }, shading.white)
+  canvas.to_ppm()
+}
+
+test "every glyph has seven rows of five dots" (symbol: Char) {
+  expect glyph(symbol).words().list().map(row => row.size) == [5, 5, 5, 5, 5, 5, 5]
+}
+
+test "no two letters or digits look alike" {
+  alphabet = "abcdefghijklmnopqrstuvwxyz0123456789?".char_list()
+  expect Set.of(alphabet.map(symbol => drawn("{symbol}"))).size == alphabet.size
+}
+
+test "case and accents are dropped, and long text is cut short" {
+  expect drawn("Café") == drawn("CAFE")
+  expect drawn("氷") == drawn("?")
+  expect drawn("Starfish") == drawn("Sta..") and drawn("Stars") != drawn("Sta..")
+}
