@@ -78,19 +78,22 @@ fn measure_depths(grid: Grid, edit tiles: [Tile]) {
 }
 
 fn add_glow(grid: Grid, warm: WarmSides, edit tiles: [Tile]) {
-  for y in warm.left { shine(edit tiles, y * grid.width, 1, grid.width) }
-  for y in warm.right { shine(edit tiles, (y + 1) * grid.width - 1, -1, grid.width) }
-  for x in warm.top { shine(edit tiles, x, grid.width, grid.height) }
+  for y in warm.left { shine(edit tiles, y * grid.width, 1, grid.width, 9.0) }
+  for y in warm.right {
+    shine(edit tiles, (y + 1) * grid.width - 1, -1, grid.width, 9.0)
+  }
+
+  for x in warm.top { shine(edit tiles, x, grid.width, grid.height, 9.0) }
   for x in warm.tray {
-    shine(edit tiles, tiles.size - grid.width + x, -grid.width, grid.height)
+    shine(edit tiles, tiles.size - grid.width + x, -grid.width, grid.height, 1.0)
   }
 }
 
-// Lights the cells of a line, as far as the first solid one.
-fn shine(edit tiles: [Tile], first: Int, stride: Int, length: Size) {
+// Lights the cells of a line, as far as the first solid one. It's half as bright after `reach`.
+fn shine(edit tiles: [Tile], first: Int, stride: Int, length: Size, reach: F32) {
   for distance in 0..length {
     edit tile = tiles[first + distance * stride]
-    tile.glow = max(tile.glow, 1.0 / (1.0 + F32(distance) / 9.0))
+    tile.glow = max(tile.glow, 1.0 / (1.0 + F32(distance) / reach))
     if tile.matter is not :air { return }
   }
 }
