@@ -74,6 +74,13 @@ pub fn Block.step(edit self) -> Bool {
   claim @melted_ice == old @melted_ice + (old @grid).cells.count(cell => has_melted(cell, @heats))
   claim result or @grid == old @grid
 
+  // No part of an object or of the insulation is ever lost or doubled.
+  claim every cell in (old @grid).cells {
+    if cell.matter is :insulation | :object(_) {
+      @grid.cells.count(each => each == cell) == (old @grid).cells.count(each => each == cell)
+    }
+  }
+
   @elapsed += @step_length()
   heat.flow(edit @heats, @temperatures, @paths)
   if not take_temperatures(@grid, @substances, @heats, edit @temperatures) { return false }
@@ -118,7 +125,7 @@ fn drain(edit grid: Grid, heats: [Int]) -> Size {
   claim result == (old grid).cells.count(cell => has_melted(cell, heats))
   claim grid.cells.size == (old grid).cells.size
   claim every index, was in (old grid).cells {
-    grid.cells[index].matter == if has_melted(was, heats) { :air } else { was.matter }
+    grid.cells[index] == if has_melted(was, heats) { Cell { ..was, matter: :air } } else { was }
   }
 
   claim grid.cells.count(cell => cell.matter is :ice) + result

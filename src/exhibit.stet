@@ -56,6 +56,12 @@ fn Exhibit.step(edit self) {
     }
   }
 
+  // What has been noted is never changed.
+  claim every object, was in old @fates {
+    (was.appearance() is none or @fates[object].appearance() == was.appearance())
+      and (was.release() is none or @fates[object].release() == was.release())
+  }
+
   if @block.step() { @fates = observe(@block, @fates) }
 }
 
@@ -70,10 +76,6 @@ fn observe(block: Block, fates: [Fate]) -> List<Fate> {
 }
 
 fn Fate.next(self, now: Milestone, is_bare: Bool, is_held: Bool) -> Fate {
-  // What has been noted is never changed.
-  claim if @appearance() is not none { result.appearance() == @appearance() }
-  claim if @release() is not none { result.release() == @release() }
-
   match self {
     :hidden if not is_held => :free(now, now)
     :hidden if is_bare => :showing(now)
