@@ -68,8 +68,8 @@ fn find_connected(grid: Grid) -> List<Bool> {
     if is_found[cell] { pending.push(cell) }
   }
 
-  proof tray_is_connected(grid)
   while pending.pop() is some(holder) {
+    // Only connected cells are found, and each is either waiting its turn or has had it.
     invariant is_sound(grid, is_found, pending)
     invariant every at in 0..is_found.size {
       if is_found[at] { pending.has(at) or is_explored(grid, is_found, at) }
@@ -91,7 +91,6 @@ fn explore(grid: Grid, holder: Size, edit is_found: List<Bool>, edit pending: Li
   proof holding_connects(grid, holder)
   for side, cell in grid.around(holder) {
     invariant is_sound(grid, is_found, pending)
-    invariant has_grown(old is_found, old pending, is_found, pending)
     invariant every done in grid.around(holder)[..side] {
       if holds(grid, holder, done) { is_found[done] }
     }
@@ -122,19 +121,9 @@ fn drop_one_row(edit grid: Grid) -> Bool {
   proof loose_cells_have_room(grid)
   var has_moved = false
   for cell in reverse 0..grid.cells.size {
-    invariant grid.width == old grid.width and grid.height == old grid.height
     invariant is_permutation(grid.cells, old grid.cells)
-    invariant has_moved
-      == any at in cell..grid.cells.size { (old grid).is_solid(at) and not is_held[at] }
-    invariant has_moved or grid == old grid
     invariant every at in 0..grid.cells.size {
       if at < cell or is_held[at] { grid.cells[at] == (old grid).cells[at] }
-    }
-
-    invariant every at in cell..grid.cells.size {
-      if (old grid).is_solid(at) and not is_held[at] {
-        grid.cells[at + grid.width] == (old grid).cells[at]
-      }
     }
 
     if grid.is_solid(cell) and not is_held[cell] {
@@ -161,6 +150,7 @@ pub proof fn pieces_fall_whole(grid: Grid, a: Size, b: Size) {
   require grid.cells[a].origin - grid.cells[b].origin == a - b
   claim is_connected(grid, a) == is_connected(grid, b)
 
+  // Each of them holds the other.
   holding_connects(grid, a)
   holding_connects(grid, b)
 }

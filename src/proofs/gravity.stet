@@ -36,14 +36,6 @@ proof fn chain_connects(grid: Grid, cell: Int, chain: Chain) {
   claim if has_chain(grid, cell, chain.links) { is_connected(grid, cell) }
 }
 
-proof fn tray_is_connected(grid: Grid) {
-  claim every cell in 0..grid.cells.size {
-    if is_on_tray(grid, cell) { is_connected(grid, cell) }
-  } by {
-    chain_connects(grid, cell, Chain { links: 0 })
-  }
-}
-
 proof fn one_hold_connects(grid: Grid, holder: Int, cell: Int) {
   require is_connected(grid, holder), holds(grid, holder, cell)
   claim is_connected(grid, cell)
@@ -102,7 +94,6 @@ proof fn loose_cells_have_room(grid: Grid) {
       cell + grid.width < grid.cells.size and not is_connected(grid, cell + grid.width)
     }
   } by {
-    tray_is_connected(grid)
     holding_connects(grid, cell + grid.width)
   }
 }
