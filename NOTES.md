@@ -23,3 +23,21 @@ SPEC.md is a short brief, so these were decided here. The owner may want them ot
 6. Heat comes only from the room, the tray and the warm sides, and nothing gets warmer or colder
    than what's around it.
 7. The frames and the timeline tell the same story.
+
+## Other rules
+- The cross-section is a slice of a long block, so no heat comes in at its front or back.
+- Air stores no heat. Each surface trades heat with the first thing that's straight in front of it,
+  and a little with the room if the room's air can get into the gap.
+- Water drains as soon as its whole cell has melted, even from a sealed hollow. It never warms or
+  floats anything. The basin in the frames is a gauge, and isn't to scale.
+- A fall takes no time. What was drawn in mid-air has fallen by the first frame.
+- An object that touches ice again after its release stays released.
+- Time goes in steps of 0.05 s times the square of the cell's size in millimeters, and `--until` and
+  each frame stop at the last whole step. Times are printed to the second below.
+- In the same step, appearances are listed before releases, and objects in the drawing's order.
+- Temperatures are whole degrees from -200 C to 200 C, and the ice starts at 0 C or below.
+- All metal conducts as stainless steel does.
+- A drawing with no ice, or with an object that's missing or in several parts, is refused.
+- There are from 2 to 10,000 frames. timeline.txt is saved last, so a run that fails leaves none.
+- Captions are in capitals without accents. Other alphabets show as question marks there, and long
+  names are cut short. The timeline has them as they were written.
