@@ -18,3 +18,26 @@ test "case and accents are dropped, and long text is cut short" {
   expect drawn("氷") == drawn("?")
   expect drawn("Starfish") == drawn("Sta..") and drawn("Stars") != drawn("Sta..")
 }
+
+// The tests that read frames learn their letters from this font, so they'd miss a swap in it.
+test "the digits look like digits" {
+  var rows: List<Text> = List.filled(7, "")
+  for symbol in "0123456789%".chars {
+    pixels = drawn("{symbol}").last_items(3 * 5 * advance * height).chunks(3).map(pixel => pixel[0])
+    for y, edit row in rows {
+      for x in 0..6 {
+        row.add(if pixels[(y * 5 * advance + x) * dot] > 0 { "#" } else { " " })
+      }
+    }
+  }
+
+  expect rows.map(row => row.trim_end()) == [
+    " ###    #    ###  ####     #  #####  ###  #####  ###   ###  ##",
+    "#   #  ##   #   #     #   ##  #     #         # #   # #   # ##  #",
+    "#  ##   #       #     #  # #  ####  #        #  #   # #   #    #",
+    "# # #   #      #   ###  #  #      # ####    #    ###   ####   #",
+    "##  #   #     #       # #####     # #   #   #   #   #     #  #",
+    "#   #   #    #        #    #  #   # #   #   #   #   #     # #  ##",
+    " ###   ###  ##### ####     #   ###   ###    #    ###   ###     ##",
+  ]
+}

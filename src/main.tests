@@ -2,6 +2,7 @@
 import server/scenarios {
   CommandResult, read_file, read_file_bytes, run_command, start_command, write_file,
 }
+import ./pictures { Picture }
 
 const pair = """
   title: A pair
@@ -15,9 +16,29 @@ const pair = """
   ========
   """
 
+const trio = """
+  title: Three finds
+  cell: 50 mm
+  R: stone #ff0000 Ruby
+  J: glass #00ff00 Jade
+  G: metal #ffff00 Gold ring
+  picture:
+          vv
+    ##########
+  > #RR#######
+  > #RR####JJ#%%
+    #######JJ#%% <
+    ####GG####%%
+    ####GG####%%
+  ====^^==========
+  """
+
+const trio_finds = [("Ruby", 0xff0000), ("Jade", 0x00ff00), ("Gold ring", 0xffff00)]
+
 fn with_tool(scene: fn()) {
   files = [
     ("pair", pair),
+    ("trio", trio),
     ("typo", "picture:\n#?\n=="),
     ("dry", "A: wood Ash\nB: wood Box\npicture:\nB.A.#\n====="),
   ]
@@ -92,6 +113,107 @@ test "saves the timeline, and frames that are evenly spaced from the start to th
     }
 
     expect saved_frame(3) is none and not expected.block.has_ice()
+  })
+}
+
+fn saved_picture(number: Int) -> Picture {
+  Picture(saved_frame(number) else panic("no such frame"))
+}
+
+// A row of a printed timeline.
+type Row { clock: Text, melted: Text, what: Text }
+
+fn rows_of(printed: Str) -> List<Row> {
+  printed.lines().filter_map(line => {
+    words = line.words().list()
+    if not (try words.get(1)).ends_with("%") { return none }
+    Row { clock: words[0], melted: words[1], what: words[2..].join(" ") }
+  })
+}
+
+fn Row.seconds(self) -> Int {
+  [some(hours), some(minutes), some(seconds)] =
+    @clock.split(':').map(part => part.to_int()) else panic("a time has three parts")
+  hours * 3600 + minutes * 60 + seconds
+}
+
+// What a timeline says of one object.
+type Story { appeared: Row?, released: Row? }
+
+fn story_of(name: Str, rows: [Row]) -> Story {
+  Story {
+    appeared: rows.first_where(row => row.what == "{name} appears"),
+    released: rows.first_where(row => row.what == "{name} comes free"),
+  }
+}
+
+// A frame, with the timeline of a run that's stopped at that frame's moment.
+type Still { picture: Picture, printed: Text }
+
+// Frames of the trio that are evenly spaced over the `total` seconds of its melt.
+fn trio_stills(count: Int) -> (List<Still>, Int) {
+  rows = rows_of(run_command("trio --out show --frames {count} --scale 5").stdout)
+  total = rows[rows.size - 1].seconds()
+  var stills = List<Still>()
+  for number in 0..count {
+    printed = run_command("trio --until {total * number / (count - 1)}s").stdout
+    stills.push(Still { picture: saved_picture(number), printed })
+  }
+
+  (stills, total)
+}
+
+test "each frame's captions say what the timeline says by then" with scenarios {
+  with_tool(() => {
+    (stills, _) = trio_stills(8)
+    var statuses = Set<Text>()
+    for still in stills {
+      rows = rows_of(still.printed)
+      now = rows[rows.size - 1]
+      var expected: List<Text> = ["three finds {now.melted} melted {now.clock}"]
+      for (name, _) in trio_finds {
+        status = match story_of(name, rows) {
+          Story { released: some(row), .. } => "free {row.clock}"
+          Story { appeared: some(row), .. } => "seen {row.clock}"
+          else => "hidden"
+        }
+
+        expected.push("{name.lower_ascii()} {status}")
+        statuses.add(status)
+      }
+
+      expect still.picture.captions() == expected
+    }
+
+    expect statuses.size == 7  // Each object was caught hidden, seen and free.
+  })
+}
+
+// A track is 280 pixels long here. It's slate while its object is hidden, then the object's color
+// up to a white mark, and dark where nothing has happened.
+test "each lane changes color at its object's times in the timeline" with scenarios {
+  with_tool(() => {
+    (stills, total) = trio_stills(8)
+    for still in stills {
+      rows = rows_of(still.printed)
+      now = rows[rows.size - 1]
+      tracks = still.picture.tracks()
+      expect tracks.size == 3
+      for lane, (name, paint) in trio_finds {
+        story = story_of(name, rows)
+        appeared = 280 * (story.appeared else now).seconds() / total
+        released = 280 * (story.released else now).seconds() / total
+        var expected = List.filled(appeared, 0x3a5578)
+        expected.grow_to(released, paint)
+        if story.released is not none {
+          expected.truncate(released - 1)
+          expected.grow_by(3, 0xffffff)
+        }
+
+        expected.grow_to(280, 0x18233b)
+        expect tracks[lane] == expected
+      }
+    }
   })
 }
 

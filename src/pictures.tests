@@ -1,0 +1,91 @@
+// Reads a saved frame as a visitor would. It finds each part by looking for it, and takes nothing
+// from the code that lays frames out or paints them, apart from the shapes of the letters.
+import shading
+import ./canvas { Area, Canvas }
+import ./font
+
+// Colors are written as 0xrrggbb.
+const white = 0xffffff
+const dim_ink = 0x8293ad
+const panel = 0x0a1020
+
+pub type Picture { pub readonly width: Int, pub readonly height: Int, bytes: List<u8> }
+
+pub fn Picture.new(ppm: [u8]) -> Picture {
+  [_, sizes, _] = ppm.split('\n').list().first_items(3) else panic("a PPM has a header")
+  [some(width), some(height)] = sizes.words().map(word => word.to_int()) else panic("two sizes")
+  Picture { width, height, bytes: copy ppm.last_items(3 * width * height) }
+}
+
+pub fn Picture.color_at(self, x: Int, y: Int) -> Int {
+  at = 3 * (y * @width + x)
+  Int(@bytes[at]) * 0x10000 + Int(@bytes[at + 1]) * 0x100 + Int(@bytes[at + 2])
+}
+
+fn Picture.has_ink(self, x: Int, y: Int) -> Bool {
+  color = @color_at(x, y)
+  color == white or color == dim_ink
+}
+
+// The dots of the letter whose top left corner is here, as a bit for each.
+fn Picture.dots_at(self, x: Int, y: Int) -> Int {
+  var dots = 0
+  for row in 0..7 {
+    for column in 0..5 {
+      dots = dots * 2 + if @has_ink(x + 2 * column, y + 2 * row) { 1 } else { 0 }
+    }
+  }
+
+  dots
+}
+
+fn learn_letters() -> Map<Int, Char> {
+  Map.of("abcdefghijklmnopqrstuvwxyz0123456789:%.".char_list(), letter => {
+    area = Area { x: 0, y: 0, width: font.advance, height: font.height }
+    var canvas = Canvas(area.width, area.height, shading.black)
+    font.draw(edit canvas, "{letter}", area, shading.white)
+    (Picture(canvas.to_ppm()).dots_at(0, 0), letter)
+  })
+}
+
+// The words of the line whose top is at `y`, in small letters with one space between them.
+fn Picture.words_at(self, y: Int) -> Text {
+  letters = learn_letters()
+  var text = "", x = 0
+  while x + font.advance <= @width {
+    if letters.get(@dots_at(x, y)) is some(letter) {
+      text.push_char(letter)
+      x += font.advance
+    } else {
+      text.add(" ")
+      x += 1
+    }
+  }
+
+  text.words().list().join(" ")
+}
+
+// The top of each line of text. They all start at the left margin, with a letter of full height.
+fn Picture.line_tops(self) -> List<Int> {
+  var tops = List<Int>(), was_inked = false
+  for y in 0..@height {
+    is_inked = List.filled_by(10, x => 24 + x).any(x => @has_ink(x, y))
+    if is_inked and not was_inked { tops.push(y) }
+    was_inked = is_inked
+  }
+
+  tops
+}
+
+// The heading, and then the name and status in each lane.
+pub fn Picture.captions(self) -> List<Text> { @line_tops().map(y => @words_at(y)) }
+
+// The colors along each lane's track, from left to right. A track is the longest stretch of its row
+// that isn't bare panel.
+pub fn Picture.tracks(self) -> List<List<Int>> {
+  @line_tops()[1..].map(top => {
+    row = List.filled_by(@width, x => @color_at(x, top + 6))
+    stretches = row.split_where(color => color == panel)
+    copy (stretches.max_by(stretch => stretch.size) else panic("a row isn't empty"))
+  })
+}
