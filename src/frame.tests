@@ -1,4 +1,6 @@
 import ./drawing
+import ./grid { Grid }
+import ./pictures { Picture, Sight }
 import ./sketches
 
 const block = """
@@ -59,4 +61,65 @@ test "any grid can be laid out at any scale, in a frame whose sizes are even" (
   layout = Layout(sketches.drawing_of(sketches.from_scribble(marks)), scale)
   expect layout.width % 2 == 0 and layout.height % 2 == 0
   expect layout.cells.x >= margin and layout.basin.y + layout.basin.height < layout.height
+}
+
+fn picture_of(drawn: Drawing, exhibit: Exhibit) -> Picture {
+  Picture(render(drawn, exhibit, 100h, 5).to_ppm())
+}
+
+// The texture of an object changes its brightness by up to 8%.
+fn is_near(seen: (Int, Int, Int), red: Int, green: Int, blue: Int) -> Bool {
+  [(seen.0, red), (seen.1, green), (seen.2, blue)].all(((a, b)) => (a - b).abs() <= b * 8 / 100 + 1)
+}
+
+test "each object has its own color, under as much frost as its own fate calls for" {
+  drawn = drawing.parse("""
+    H: stone #00ff00 Hidden
+    S: stone #ff0000 Showing
+    F: stone #0000ff Free
+    P: stone Plain
+    picture:
+    #####...........
+    #HHH#SSS.FFF.PPP
+    #HHH#SSS.FFF.PPP
+    #HHH#SSS.FFF.PPP
+    ================
+    """)
+  colors = picture_of(drawn, Exhibit.new(drawn)).cell_colors(4, 5)
+  middles = colors[2 * 16..]
+  expect is_near(middles[2], 86, 215, 158)
+  expect is_near(middles[6], 236, 29, 35)
+  expect is_near(middles[10], 0, 0, 255)
+  expect is_near(middles[14], 0xb9, 0x8a, 0xf0)
+}
+
+test "the scene has ice, air and other things where the block has them, all through a melt" {
+  drawn = drawing.parse(block)
+  var exhibit = Exhibit.new(drawn)
+  while exhibit.block.has_ice() {
+    exhibit.run_until(exhibit.block.elapsed + 30m)
+    expected = exhibit.block.grid.cells.map(cell => match cell.matter {
+      :air => Sight.air
+      :ice => :ice
+      :insulation | :object(_) => :something_else
+    })
+
+    expect picture_of(drawn, exhibit).sights(6, 5) == expected
+  }
+}
+
+test "there's a heater at each warm side, and nowhere else" (heaters: sketches.Heaters) {
+  var drawn = sketches.drawing_of(sketches.from_text("..../.##./.A#./.##%/.#B%"))
+  drawn.warm_sides = heaters.warm_sides()
+  expect picture_of(drawn, Exhibit.new(drawn)).heaters(5, 5) == drawn.warm_sides
+}
+
+fn scale_for(width: Size, height: Size) -> Scale {
+  fitting_scale(sketches.drawing_of(Grid.of(width, height, List.filled(width * height, :ice))))
+}
+
+test "by default the scene is as large as fits in 800 by 480" {
+  expect scale_for(100, 10) == 8 and scale_for(101, 10) == 7
+  expect scale_for(10, 60) == 8 and scale_for(10, 61) == 7
+  expect scale_for(1, 1) == 32 and scale_for(801, 1) == 1
 }

@@ -217,6 +217,32 @@ test "each lane changes color at its object's times in the timeline" with scenar
   })
 }
 
+test "each frame has as much ice and water as the timeline counts by then" with scenarios {
+  with_tool(() => {
+    (stills, _) = trio_stills(8)
+    for still in stills {
+      frozen = still.picture.sights(7, 5).count(sight => sight is :ice)
+      expect still.printed.ends_with(
+        "48 at the start, {48 - frozen} melted, {frozen} still frozen.\n"
+      )
+
+      // All 48 cells fill the basin to 38 pixels.
+      expect still.picture.water_depth() == (38 * (48 - frozen)).ceil_div(48)
+    }
+  })
+}
+
+test "by default a run stops after a week, and has 60 frames at the largest scale that fits"
+    with scenarios {
+  with_tool(() => {
+    write_file("cold", "cell: 100 mm\nroom: -5 C\npicture:\n#\n=")
+    expect run_command("cold --out show").stdout.contains("\n167:55:00      0%  Time is up\n")
+    expect saved_frame(59) is not none and saved_frame(60) is none
+    expect saved_picture(59).captions() == ["what the ice lets go 0% melted 167:55:00"]
+    expect saved_picture(59).cell_colors(1, 32).size == 1
+  })
+}
+
 test "a shorter run removes the frames that are left over, and nothing else" with scenarios {
   with_tool(() => {
     expect run_command("pair --out show --frames 3 --scale 1").exit_code == 0

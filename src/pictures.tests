@@ -2,12 +2,16 @@
 // from the code that lays frames out or paints them, apart from the shapes of the letters.
 import shading
 import ./canvas { Area, Canvas }
+import ./drawing { WarmSides }
 import ./font
 
 // Colors are written as 0xrrggbb.
 const white = 0xffffff
 const dim_ink = 0x8293ad
 const panel = 0x0a1020
+const steel = 0x8d9bb0
+const dry_basin = 0x111c33
+const heater = 0xff8a3d
 
 pub type Picture { pub readonly width: Int, pub readonly height: Int, bytes: List<u8> }
 
@@ -88,4 +92,65 @@ pub fn Picture.tracks(self) -> List<List<Int>> {
     stretches = row.split_where(color => color == panel)
     copy (stretches.max_by(stretch => stretch.size) else panic("a row isn't empty"))
   })
+}
+
+// The inside of the tray and the basin below it. The grid stands on its top, and is as wide.
+fn Picture.stand(self) -> Area {
+  rows = List.filled_by(@height, y => List.filled_by(@width, x => @color_at(x, y)))
+  top = rows.find_where(row => row.has(steel)) else panic("there's no tray")
+  bottom = rows.find_last_where(row => row.has(steel)) else panic("there's no tray")
+  left = rows[bottom].find(steel) else panic("that row has steel")
+  width = rows[bottom].count(color => color == steel)
+  Area { x: left + 3, y: top, width: width - 6, height: bottom - top - 2 }
+}
+
+// How deep the water is at the basin's left wall, in pixels.
+pub fn Picture.water_depth(self) -> Int {
+  stand = @stand()
+  bottom = stand.y + stand.height - 1
+  List.filled_by(44, up => @color_at(stand.x, bottom - up)).count(color => color != dry_basin)
+}
+
+// The red, green and blue at the middle of each cell, row by row.
+pub fn Picture.cell_colors(self, rows: Int, scale: Int) -> List<(Int, Int, Int)> {
+  stand = @stand()
+  var colors = List<(Int, Int, Int)>()
+  for y in stand.y - rows * scale..stand.y by scale {
+    for x in stand.x..stand.x + stand.width by scale {
+      color = @color_at(x + scale / 2, y + scale / 2)
+      colors.push((color >> 16, color >> 8 & 255, color & 255))
+    }
+  }
+
+  colors
+}
+
+pub type Sight = air | ice | something_else
+
+// Air is dark and ice is blue, so this can't be used on a dark or a blue object.
+pub fn Picture.sights(self, rows: Int, scale: Int) -> List<Sight> {
+  @cell_colors(rows, scale).map(((red, green, blue)) => {
+    if max(red, max(green, blue)) < 130 { return Sight.air }
+    if red < green < blue { :ice } else { :something_else }
+  })
+}
+
+// The rows and columns that have a heater at their end.
+pub fn Picture.heaters(self, rows: Int, scale: Int) -> WarmSides {
+  stand = @stand()
+  top = stand.y - rows * scale
+  var found = WarmSides {}
+  for row in 0..rows {
+    y = top + row * scale + scale / 2
+    if @color_at(0, y) == heater { found.left.add(row) }
+    if @color_at(@width - 1, y) == heater { found.right.add(row) }
+  }
+
+  for column in 0..stand.width / scale {
+    x = stand.x + column * scale + scale / 2
+    if @color_at(x, top - 24) == heater { found.top.add(column) }
+    if @color_at(x, stand.y) == heater { found.tray.add(column) }
+  }
+
+  found
 }

@@ -48,3 +48,14 @@ pub fn drawing_of(grid: Grid, conditions: Conditions = Conditions { cell_size: 2
 
   Drawing { title: "Test", conditions, objects, grid, warm_sides: WarmSides {} }
 }
+
+// Whether each end of a scribble's rows and columns is warm, to be generated.
+pub data Heaters { left: [Bool; 5], right: [Bool; 5], top: [Bool; 4], tray: [Bool; 4] }
+
+pub fn Heaters.warm_sides(self) -> WarmSides {
+  WarmSides { left: lit(@left), right: lit(@right), top: lit(@top), tray: lit(@tray) }
+}
+
+fn lit(is_on: [Bool]) -> Set<Int> {
+  Set.of(List.filled_by(is_on.size, at => Int(at)).filter(at => is_on[at]))
+}
