@@ -1,4 +1,6 @@
+import ./plain_heat
 import ./sketches
+import ./substance { Material }
 
 fn block_of(text: Str, conditions: Conditions = Conditions { cell_size: 20 }) -> Block {
   Block.new(sketches.drawing_of(sketches.from_text(text), conditions))
@@ -88,4 +90,98 @@ test "nothing gets warmer or colder than its surroundings, and only ice is lost"
     expect block.grid.cells.count(cell => cell.matter == matter)
       == marks.count(mark => mark.matter == matter)
   }
+}
+
+type Setup { marks: sketches.Scribble, materials: [Material; 2], heaters: sketches.Heaters }
+
+fn Setup.drawing(self, conditions: Conditions) -> Drawing {
+  var drawn = sketches.drawing_of(sketches.from_scribble(@marks), conditions)
+  for object, material in @materials { drawn.objects[object].material = material }
+  drawn.warm_sides = @heaters.warm_sides()
+  drawn
+}
+
+// Takes a step, and returns whether the block's shape changed.
+fn step_beside_plain_version(edit block: Block, drawn: Drawing) -> Bool {
+  before = block.heats
+  gains = plain_heat.gains(drawn, block.grid, before)
+  has_changed = block.step()
+  for origin, gain in gains {
+    expect (F64(block.heats[origin] - before[origin]) - gain.heat).abs() <= gain.rounding
+  }
+
+  has_changed
+}
+
+test "in any weather, a block starts at one temperature and heats as a plain version says" (
+  setup: Setup,
+  weather: Weather,
+) {
+  Weather { cell_size, room, warm, ice } = weather
+  drawn = setup.drawing(Conditions { cell_size, room, warm, ice })
+  var block = Block.new(drawn)
+  for cell in block.grid.cells.filter(cell => cell.matter is not :air) {
+    expect (plain_heat.celsius(drawn, cell.matter, block.heats[cell.origin]) - F64(ice)).abs()
+      < 1.0e-9
+  }
+
+  for _ in 0..10 { _ = step_beside_plain_version(edit block, drawn) }
+}
+
+// Large cells in a warm room, so that a whole melt takes few steps.
+type Thaw { cell_size: Int, room: Int, warm: Int }
+  where 50 <= cell_size <= 100, 10 <= room <= 200, 10 <= warm <= 200
+
+// The plain version is slow, so it's asked only about the first step in each new shape.
+fn melt_beside_plain_version(drawn: Drawing) {
+  conditions = drawn.conditions
+  coldest = conditions.ice * heat.degree
+  warmest = max(conditions.room, conditions.warm) * heat.degree
+  var block = Block.new(drawn), is_new_shape = true
+  while block.has_ice() {
+    is_new_shape = if is_new_shape {
+      step_beside_plain_version(edit block, drawn)
+    } else {
+      block.step()
+    }
+
+    expect block.temperatures.all(temperature => coldest <= temperature <= warmest)
+    expect block.elapsed < 10_000h
+  }
+}
+
+test "heat follows the plain version through every melt and fall, until the ice is gone" (
+  setup: Setup,
+  thaw: Thaw,
+) {
+  Thaw { cell_size, room, warm } = thaw
+  melt_beside_plain_version(setup.drawing(Conditions { cell_size, room, warm }))
+}
+
+test "so it does for each material, with every side warm and a hollow that opens" {
+  var drawn = sketches.drawing_of(
+    sketches.from_text(".BB.../######/#A..##/#A###%/####.%/##.#.%"),
+    Conditions { cell_size: 50 },
+  )
+  drawn.objects[0].material = each(Material.all)
+  drawn.warm_sides = WarmSides {
+    left: Set.of([4]),
+    right: Set.of([2]),
+    top: Set.of([3]),
+    tray: Set.of([1, 2]),
+  }
+
+  melt_beside_plain_version(drawn)
+}
+
+// 334 kJ for each of 917 kg in a cubic meter, in microjoules.
+test "a cell is ice until the step in which it has taken in the heat of melting" {
+  var block = block_of("#", Conditions { cell_size: 1, room: 5, ice: 0 })
+  var before = 0
+  while block.has_ice() {
+    before = block.heats[0]
+    _ = block.step()
+  }
+
+  expect before < 334_000 * 917 * 1_000_000 <= block.heats[0]
 }
