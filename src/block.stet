@@ -29,6 +29,7 @@ pub type Block {
 pub fn Block.new(drawing: Drawing) -> Block {
   claim result.original_ice == drawing.grid.cells.count(cell => cell.matter is :ice)
   claim result.melted_ice == 0
+  claim gravity.has_fallen(drawing.grid, result.grid)
 
   substances = drawing.grid.cells.map(cell => match cell.matter {
     :ice | :air => substance.ice  // No path leads to air, so its substance is never used.
@@ -74,6 +75,9 @@ pub fn Block.step(edit self) -> Bool {
   claim @melted_ice == old @melted_ice + (old @grid).cells.count(cell => has_melted(cell, @heats))
   claim result or @grid == old @grid
 
+  // Just the ice that has the heat to melt is taken away, and then the rest can only fall.
+  claim gravity.has_fallen(drained(old @grid, @heats), @grid)
+
   // No part of an object or of the insulation is ever lost or doubled.
   claim every cell in (old @grid).cells {
     if cell.matter is :insulation | :object(_) {
@@ -83,7 +87,11 @@ pub fn Block.step(edit self) -> Bool {
 
   @elapsed += @step_length()
   heat.flow(edit @heats, @temperatures, @paths)
-  if not take_temperatures(@grid, @substances, @heats, edit @temperatures) { return false }
+  if not take_temperatures(@grid, @substances, @heats, edit @temperatures) {
+    prove drained(@grid, @heats) == @grid
+    proof gravity.staying_is_a_fall(@grid)
+    return false
+  }
 
   @melted_ice += drain(edit @grid, @heats)
   gravity.settle(edit @grid)
@@ -93,6 +101,16 @@ pub fn Block.step(edit self) -> Bool {
 
 spec fn has_melted(cell: Cell, heats: [Int]) -> Bool {
   cell.matter is :ice and (heats.get(cell.origin) else 0) >= heat.melting_heat
+}
+
+spec fn drained(grid: Grid, heats: [Int]) -> Grid {
+  cells = grid.cells.map(cell => if has_melted(cell, heats) {
+    Cell { ..cell, matter: :air }
+  } else {
+    cell
+  })
+
+  Grid { ..grid, cells }
 }
 
 // Returns whether any ice has melted, which saves a second pass over the grid in every step.
@@ -123,6 +141,7 @@ fn take_temperatures(
 // The water runs off at once, and takes its heat with it. Returns how many cells that empties.
 fn drain(edit grid: Grid, heats: [Int]) -> Size {
   claim result == (old grid).cells.count(cell => has_melted(cell, heats))
+  claim grid == drained(old grid, heats)
   claim grid.cells.size == (old grid).cells.size
   claim every index, was in (old grid).cells {
     grid.cells[index] == if has_melted(was, heats) { Cell { ..was, matter: :air } } else { was }
@@ -131,13 +150,13 @@ fn drain(edit grid: Grid, heats: [Int]) -> Size {
   claim grid.cells.count(cell => cell.matter is :ice) + result
     == (old grid).cells.count(cell => cell.matter is :ice)
 
-  var drained: Size = 0
+  var emptied: Size = 0
   for index in 0..grid.cells.size {
     if grid.cells[index].matter is :ice and heats[grid.cells[index].origin] >= heat.melting_heat {
       grid.cells[index].matter = :air
-      drained += 1
+      emptied += 1
     }
   }
 
-  drained
+  emptied
 }

@@ -102,20 +102,43 @@ fn explore(grid: Grid, holder: Size, edit is_found: List<Bool>, edit pending: Li
   }
 }
 
-// Moves all that has no connection down one row, and returns whether anything moved.
-fn drop_one_row(edit grid: Grid) -> Bool {
-  claim is_permutation(grid.cells, old grid.cells)
-  claim grid.width == old grid.width and grid.height == old grid.height
-  claim result == not is_at_rest(old grid)
-  claim result or grid == old grid
-  claim every cell in 0..grid.cells.size {
-    if is_connected(old grid, cell) {
-      grid.cells[cell] == (old grid).cells[cell]
-    } else if (old grid).is_solid(cell) {
-      cell + grid.width < grid.cells.size
-        and grid.cells[cell + grid.width] == (old grid).cells[cell]
+spec fn is_rearranged(before: Grid, after: Grid) -> Bool {
+  after.width == before.width
+    and after.height == before.height
+    and is_permutation(after.cells, before.cells)
+}
+
+// All that had a connection is where it was, and all that had none is one row lower.
+spec fn is_one_drop(before: Grid, after: Grid) -> Bool {
+  is_rearranged(before, after) and every cell in 0..before.cells.size {
+    if is_connected(before, cell) {
+      after.cells[cell] == before.cells[cell]
+    } else if before.is_solid(cell) {
+      cell + before.width < before.cells.size
+        and after.cells[cell + before.width] == before.cells[cell]
     }
   }
+}
+
+spec fn is_after_drops(before: Grid, after: Grid, drops: Int) -> Bool {
+  if drops <= 0 { return after == before }
+  any between: Grid {
+    is_after_drops(before, between, drops - 1) and is_one_drop(between, after)
+  }
+}
+
+spec data Fall { drops: Int }
+
+// Whether `after` comes from `before` by such drops, and in no other way.
+pub spec fn has_fallen(before: Grid, after: Grid) -> Bool {
+  any fall: Fall { is_after_drops(before, after, fall.drops) }
+}
+
+// Moves all that has no connection down one row, and returns whether anything moved.
+fn drop_one_row(edit grid: Grid) -> Bool {
+  claim is_one_drop(old grid, grid)
+  claim result == not is_at_rest(old grid)
+  claim result or grid == old grid
 
   is_held = find_connected(grid)
   proof loose_cells_have_room(grid)
@@ -136,11 +159,24 @@ fn drop_one_row(edit grid: Grid) -> Bool {
 }
 
 pub fn settle(edit grid: Grid) {
-  claim is_at_rest(grid)
+  claim has_fallen(old grid, grid) and is_at_rest(grid)
   claim is_permutation(grid.cells, old grid.cells)
   claim grid.width == old grid.width and grid.height == old grid.height
 
-  while drop_one_row(edit grid) {}
+  proof staying_is_a_fall(grid)
+  loop {
+    invariant has_fallen(old grid, grid) and is_rearranged(old grid, grid)
+
+    spec before = grid
+    if not drop_one_row(edit grid) { return }
+    proof fall_goes_on(old grid, before, grid)
+  }
+}
+
+pub proof fn staying_is_a_fall(grid: Grid) {
+  claim has_fallen(grid, grid)
+
+  drops_are_a_fall(grid, grid, Fall { drops: 0 })
 }
 
 // A fall breaks nothing. Two neighbors of the same matter that were drawn together are both
@@ -153,4 +189,45 @@ pub proof fn pieces_fall_whole(grid: Grid, a: Size, b: Size) {
   // Each of them holds the other.
   holding_connects(grid, a)
   holding_connects(grid, b)
+}
+
+// However long a fall goes on, what had a connection at its start never moves.
+pub proof fn connected_cells_stay(before: Grid, after: Grid, cell: Size) {
+  require has_fallen(before, after), cell < before.cells.size, is_connected(before, cell)
+  claim after.cells.get(cell) == before.cells[cell]
+
+  prove every fall: Fall {
+    if is_after_drops(before, after, fall.drops) { after.cells.get(cell) == before.cells[cell] }
+  } by {
+    stays_through_drops(before, after, cell, fall.drops)
+  }
+}
+
+// Whether what was at `cell` is now `rows` further down the same column.
+spec fn has_sunk(before: Grid, after: Grid, cell: Int, rows: Int) -> Bool {
+  to = cell + rows * before.width
+  rows >= 0
+    and 0 <= cell < before.cells.size
+    and 0 <= to < after.cells.size
+    and after.cells[to] == before.cells[cell]
+}
+
+// Nothing rises, goes sideways or is lost.
+pub proof fn cells_fall_straight_down(before: Grid, after: Grid, cell: Size) {
+  require has_fallen(before, after), before.is_solid(cell)
+  claim any rows in 0..before.cells.size { has_sunk(before, after, cell, rows) }
+
+  sink_alike(before, after, cell, cell)
+}
+
+// And when the fall is over, both of those neighbors have come down by the same number of rows.
+pub proof fn pieces_land_whole(before: Grid, after: Grid, a: Size, b: Size) {
+  require has_fallen(before, after), before.are_neighbors(a, b), before.is_solid(a)
+  require before.cells[a].matter == before.cells[b].matter
+  require before.cells[a].origin - before.cells[b].origin == a - b
+  claim any rows in 0..before.cells.size {
+    has_sunk(before, after, a, rows) and has_sunk(before, after, b, rows)
+  }
+
+  sink_alike(before, after, a, b)
 }
