@@ -24,12 +24,17 @@ pub type Block {
   claim @grid.cells.count(cell => cell.matter is :ice) + @melted_ice == @original_ice
   // Whenever a step begins, all that's left has a connection to the tray.
   claim gravity.is_at_rest(@grid)
+  // Heat flows by the block's present shape, with all of its warm sides.
+  claim @paths == surfaces.find_paths(@grid, @substances, @conditions, @warm_sides)
+  // It comes in only from the room, the tray and the warm sides.
+  claim surfaces.has_no_stray_path(@paths, @grid, @conditions)
 
 // Anything that was drawn in mid-air has fallen before the clock starts.
 pub fn Block.new(drawing: Drawing) -> Block {
   claim result.original_ice == drawing.grid.cells.count(cell => cell.matter is :ice)
   claim result.melted_ice == 0
   claim gravity.has_fallen(drawing.grid, result.grid)
+  claim result.conditions == drawing.conditions and identical(result.warm_sides, drawing.warm_sides)
 
   substances = drawing.grid.cells.map(cell => match cell.matter {
     :ice | :air => substance.ice  // No path leads to air, so its substance is never used.
@@ -77,6 +82,14 @@ pub fn Block.step(edit self) -> Bool {
 
   // Just the ice that has the heat to melt is taken away, and then the rest can only fall.
   claim gravity.has_fallen(drained(old @grid, @heats), @grid)
+
+  // Heat moves along the paths and in no other way, so only the sources change its total.
+  claim heat.has_flowed(old @heats, @heats, old @temperatures, old @paths)
+  claim @heats.sum() == (old @heats).sum() + heat.heat_from((old @paths).sources, old @temperatures)
+
+  // The surroundings stay as they were drawn, and so does what each cell is made of.
+  claim @conditions == old @conditions and identical(@warm_sides, old @warm_sides)
+  claim @substances == old @substances
 
   // No part of an object or of the insulation is ever lost or doubled.
   claim every cell in (old @grid).cells {

@@ -25,19 +25,51 @@ pub data Link { from: Size, to: Size, conductance: Int }
 pub data Source { cell: Size, temperature: Int, conductance: Int }
 pub data Paths { links: List<Link> = [], sources: List<Source> = [] }
 
-spec fn heat_from(sources: [Source], temperatures: [Int]) -> Int {
+pub spec fn heat_from(sources: [Source], temperatures: [Int]) -> Int {
   sources.sum(source => {
     source.conductance * (source.temperature - (temperatures.get(source.cell) else 0))
   })
+}
+
+spec fn heat_through(link: Link, temperatures: [Int]) -> Int {
+  link.conductance * ((temperatures.get(link.from) else 0) - (temperatures.get(link.to) else 0))
+}
+
+spec fn gain_by_links(cell: Int, links: [Link], temperatures: [Int]) -> Int {
+  links.sum(link => {
+    passed = heat_through(link, temperatures)
+    (if link.to == cell { passed } else { 0 }) - (if link.from == cell { passed } else { 0 })
+  })
+}
+
+spec fn gain_by_sources(cell: Int, sources: [Source], temperatures: [Int]) -> Int {
+  sources.sum(source => {
+    difference = source.temperature - (temperatures.get(source.cell) else 0)
+    if source.cell == cell { source.conductance * difference } else { 0 }
+  })
+}
+
+// Each cell has gained just what its own paths bring it.
+pub spec fn has_flowed(before: [Int], after: [Int], temperatures: [Int], paths: Paths) -> Bool {
+  after.size == before.size and every cell in 0..after.size {
+    after[cell]
+      == before[cell]
+        + gain_by_links(cell, paths.links, temperatures)
+        + gain_by_sources(cell, paths.sources, temperatures)
+  }
 }
 
 // Lets heat flow for one step, from the temperatures that the cells had at its start.
 pub fn flow(edit heats: [Int], temperatures: [Int], paths: Paths) {
   // Spreading heat neither makes nor loses any. The total changes only by what the sources give.
   claim heats.sum() == (old heats).sum() + heat_from(paths.sources, temperatures)
+  claim has_flowed(old heats, heats, temperatures, paths)
 
-  for link in paths.links {
+  for done, link in paths.links {
     invariant heats.sum() == (old heats).sum()
+    invariant every cell in 0..heats.size {
+      heats[cell] == (old heats)[cell] + gain_by_links(cell, paths.links[..done], temperatures)
+    }
 
     passed = link.conductance * (temperatures[link.from] - temperatures[link.to])
     heats[link.from] -= passed
@@ -46,6 +78,12 @@ pub fn flow(edit heats: [Int], temperatures: [Int], paths: Paths) {
 
   for done, source in paths.sources {
     invariant heats.sum() == (old heats).sum() + heat_from(paths.sources[..done], temperatures)
+    invariant every cell in 0..heats.size {
+      heats[cell]
+        == (old heats)[cell]
+          + gain_by_links(cell, paths.links, temperatures)
+          + gain_by_sources(cell, paths.sources[..done], temperatures)
+    }
 
     heats[source.cell] += source.conductance * (source.temperature - temperatures[source.cell])
   }

@@ -31,6 +31,31 @@ type Survey {
   is_reached: List<Bool>,
   paths: Paths = Paths {},
 }
+  claim has_no_stray_path(@paths, @grid, @conditions)
+  claim every method { @grid == old @grid and @conditions == old @conditions }
+
+spec fn is_outside_temperature(celsius: Int, conditions: Conditions) -> Bool {
+  celsius == conditions.room or celsius == conditions.warm
+}
+
+spec fn End.fits(self, conditions: Conditions) -> Bool {
+  if self is :tray(celsius) { is_outside_temperature(celsius, conditions) } else { true }
+}
+
+spec fn is_present(grid: Grid, origin: Int) -> Bool {
+  any cell in grid.cells { cell.origin == origin and cell.matter is not :air }
+}
+
+// No path leads to air, or to ice that has drained away, and every source is as warm as the room or
+// as the warm sides. The tray is one or the other.
+pub spec fn has_no_stray_path(paths: Paths, grid: Grid, conditions: Conditions) -> Bool {
+  every link in paths.links { is_present(grid, link.from) and is_present(grid, link.to) }
+    and every source in paths.sources {
+      is_present(grid, source.cell)
+        and (source.temperature == conditions.room * heat.degree
+          or source.temperature == conditions.warm * heat.degree)
+    }
+}
 
 // `substances` has an item for each origin.
 pub fn find_paths(
@@ -39,6 +64,8 @@ pub fn find_paths(
   conditions: Conditions,
   warm: WarmSides,
 ) -> Paths {
+  claim has_no_stray_path(result, grid, conditions)
+
   var survey = Survey { grid, substances, conditions, is_reached: air.find_reached(grid) }
   for y in 0..grid.height {
     survey.follow(Line {
@@ -64,8 +91,12 @@ pub fn find_paths(
 }
 
 fn Survey.follow(edit self, line: Line) {
+  proved require line.start.fits(@conditions), line.end.fits(@conditions)
+
   var previous: Size? = none
   for position in 0..line.length {
+    invariant if previous is some(other) { @grid.is_solid(other) }
+
     cell = line.first + position * line.stride
     if not @grid.is_solid(cell) { continue }
 
@@ -90,6 +121,8 @@ fn Survey.follow(edit self, line: Line) {
 
 // `gap` is the cell of air in front of this one, and only matters on the way to the tray.
 fn Survey.face_end(edit self, cell: Size, end: End, gap: Size?) {
+  proved require @grid.is_solid(cell), end.fits(@conditions)
+
   match end {
     :room => @add_source(cell, @conditions.room, :open_air)
     :warm_side => @add_source(cell, @conditions.warm, :warm_air)
@@ -101,16 +134,22 @@ fn Survey.face_end(edit self, cell: Size, end: End, gap: Size?) {
 }
 
 fn Survey.add_draft(edit self, cell: Size, gap: Size) {
+  proved require @grid.is_solid(cell)
+
   if @is_reached[gap] { @add_source(cell, @conditions.room, :draft) }
 }
 
 fn Survey.add_source(edit self, cell: Size, celsius: Int, crossing: Crossing) {
+  proved require @grid.is_solid(cell), is_outside_temperature(celsius, @conditions)
+
   origin = @grid.cells[cell].origin
   conductance = @conductance(@half_resistance(origin) + 1.0 / crossing.rate)
   @paths.sources.push(Source { cell: origin, temperature: celsius * heat.degree, conductance })
 }
 
 fn Survey.link(edit self, a: Size, b: Size, resistance_between: F64) {
+  proved require @grid.is_solid(a), @grid.is_solid(b)
+
   from = @grid.cells[a].origin
   to = @grid.cells[b].origin
   conductance = @conductance(@half_resistance(from) + resistance_between + @half_resistance(to))
