@@ -32,7 +32,7 @@ pub type Block {
 // Anything that was drawn in mid-air has fallen before the clock starts.
 pub fn Block.new(drawing: Drawing) -> Block {
   claim result.original_ice == drawing.grid.cells.count(cell => cell.matter is :ice)
-  claim result.melted_ice == 0
+  claim result.melted_ice == 0 and result.elapsed == 0s
   claim gravity.has_fallen(drawing.grid, result.grid)
   claim result.conditions == drawing.conditions and identical(result.warm_sides, drawing.warm_sides)
 
@@ -79,6 +79,8 @@ pub fn Block.step(edit self) -> Bool {
   claim @original_ice == old @original_ice
   claim @melted_ice == old @melted_ice + (old @grid).cells.count(cell => has_melted(cell, @heats))
   claim result or @grid == old @grid
+  claim result == (@melted_ice > old @melted_ice)
+  claim @elapsed == old @elapsed + @step_length()
 
   // Just the ice that has the heat to melt is taken away, and then the rest can only fall.
   claim gravity.has_fallen(drained(old @grid, @heats), @grid)

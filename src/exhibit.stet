@@ -30,6 +30,42 @@ pub fn Fate.release(self) -> Milestone? {
 pub type Exhibit { pub readonly block: Block, pub readonly fates: List<Fate> }
   // An object that's still waiting to be released has ice against it.
   claim every object, fate in @fates { fate is :free(..) or touches_ice(@block.grid, object) }
+  // However one came to be released, no ice touches it until more has melted and things can move.
+  claim every object, fate in @fates {
+    if fate is :free(_, released) and released.melted_ice == @block.melted_ice {
+      not touches_ice(@block.grid, object)
+    }
+  }
+
+  // An object appears no later than it's released, and nothing is noted ahead of the clock.
+  claim every fate in @fates { is_in_order(fate, milestone_of(@block)) }
+  // What has been noted is never changed.
+  claim every method { keeps_notes(old @fates, @fates) }
+
+fn milestone_of(block: Block) -> Milestone {
+  claim result.time == block.elapsed and result.melted_ice == block.melted_ice
+
+  Milestone { time: block.elapsed, melted_ice: block.melted_ice }
+}
+
+spec fn is_no_later(first: Milestone, second: Milestone) -> Bool {
+  first.time <= second.time and first.melted_ice <= second.melted_ice
+}
+
+spec fn is_in_order(fate: Fate, now: Milestone) -> Bool {
+  match fate {
+    :hidden => true
+    :showing(appeared) => is_no_later(appeared, now)
+    :free(appeared, released) => is_no_later(appeared, released) and is_no_later(released, now)
+  }
+}
+
+spec fn keeps_notes(before: [Fate], after: [Fate]) -> Bool {
+  after.size == before.size and every object, was in before {
+    (was.appearance() is none or after[object].appearance() == was.appearance())
+      and (was.release() is none or after[object].release() == was.release())
+  }
+}
 
 pub fn Exhibit.new(drawing: Drawing) -> Exhibit {
   claim result.fates.size == drawing.objects.size
@@ -52,14 +88,15 @@ fn Exhibit.step(edit self) {
   claim @fates.size == (old @fates).size
   claim every object, fate in @fates {
     if fate is :free(_, released) and (old @fates)[object] is not :free(..) {
-      not touches_ice(@block.grid, object) and released.time == @block.elapsed
+      not touches_ice(@block.grid, object) and released == milestone_of(@block)
     }
   }
 
-  // What has been noted is never changed.
-  claim every object, was in old @fates {
-    (was.appearance() is none or @fates[object].appearance() == was.appearance())
-      and (was.release() is none or @fates[object].release() == was.release())
+  // So is the time of a new appearance.
+  claim every object, fate in @fates {
+    if (old @fates)[object] is :hidden and fate.appearance() is some(appeared) {
+      appeared == milestone_of(@block)
+    }
   }
 
   if @block.step() { @fates = observe(@block, @fates) }
@@ -67,7 +104,7 @@ fn Exhibit.step(edit self) {
 
 fn observe(block: Block, fates: [Fate]) -> List<Fate> {
   is_reached = air.find_reached(block.grid)
-  now = Milestone { time: block.elapsed, melted_ice: block.melted_ice }
+  now = milestone_of(block)
   List.filled_by(fates.size, object => {
     if fates[object] is :free(..) { return fates[object] }
     is_bare = is_in_open_air(block.grid, is_reached, object)

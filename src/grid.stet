@@ -28,6 +28,11 @@ pub fn Grid.is_solid(self, index: Int) -> Bool {
 
 // Whether two cells share a side. The end of one row doesn't meet the start of the next.
 pub fn Grid.are_neighbors(self, a: Int, b: Int) -> Bool {
+  claim result
+    == (0 <= a < @cells.size
+      and 0 <= b < @cells.size
+      and (a % @width - b % @width).abs() + (a / @width - b / @width).abs() == 1)
+
   if not (0 <= a < @cells.size and 0 <= b < @cells.size) { return false }
   if a - b == @width or b - a == @width { return true }
   (a - b == 1 and a % @width != 0) or (b - a == 1 and b % @width != 0)
