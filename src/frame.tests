@@ -123,3 +123,16 @@ test "by default the scene is as large as fits in 800 by 480" {
   expect scale_for(10, 60) == 8 and scale_for(10, 61) == 7
   expect scale_for(1, 1) == 32 and scale_for(801, 1) == 1
 }
+
+test "a long title or name is cut short, and leaves room for the times and the track" {
+  var drawn = sketches.drawing_of(sketches.from_text("#A.B"))
+  drawn.title = "All that the winter left on the beach"
+  drawn.objects[0].name = "Key to the lighthouse door"
+  picture = picture_of(drawn, Exhibit.new(drawn))
+  expect picture.captions() == [
+    "all that the winter left .. 0% melted 0:00:00",
+    "key to the lig.. seen 0:00:00",
+    "twig free 0:00:00",
+  ]
+  expect picture.tracks()[0].size == 196
+}
