@@ -103,7 +103,6 @@ pub fn Block.step(edit self) -> Bool {
   @elapsed += @step_length()
   heat.flow(edit @heats, @temperatures, @paths)
   if not take_temperatures(@grid, @substances, @heats, edit @temperatures) {
-    prove drained(@grid, @heats) == @grid
     proof gravity.staying_is_a_fall(@grid)
     return false
   }

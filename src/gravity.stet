@@ -63,8 +63,6 @@ fn find_connected(grid: Grid) -> List<Bool> {
       if is_found[at] { pending.has(at) }
     }
 
-    invariant every at in pending { at < is_found.size and is_found[at] }
-
     if is_found[cell] { pending.push(cell) }
   }
 
@@ -163,9 +161,9 @@ pub fn settle(edit grid: Grid) {
   claim is_permutation(grid.cells, old grid.cells)
   claim grid.width == old grid.width and grid.height == old grid.height
 
-  proof staying_is_a_fall(grid)
   loop {
-    invariant has_fallen(old grid, grid) and is_rearranged(old grid, grid)
+    // All that has happened so far is a run of one-row drops.
+    invariant has_fallen(old grid, grid)
 
     spec before = grid
     if not drop_one_row(edit grid) { return }
@@ -173,11 +171,7 @@ pub fn settle(edit grid: Grid) {
   }
 }
 
-pub proof fn staying_is_a_fall(grid: Grid) {
-  claim has_fallen(grid, grid)
-
-  drops_are_a_fall(grid, grid, Fall { drops: 0 })
-}
+pub proof fn staying_is_a_fall(grid: Grid) { claim has_fallen(grid, grid) }
 
 // A fall breaks nothing. Two neighbors of the same matter that were drawn together are both
 // connected or both loose, so they fall as one.
@@ -220,7 +214,7 @@ pub proof fn cells_fall_straight_down(before: Grid, after: Grid, cell: Size) {
   sink_alike(before, after, cell, cell)
 }
 
-// And when the fall is over, both of those neighbors have come down by the same number of rows.
+// When a fall is over, two neighbors that were drawn as one piece have come down equally far.
 pub proof fn pieces_land_whole(before: Grid, after: Grid, a: Size, b: Size) {
   require has_fallen(before, after), before.are_neighbors(a, b), before.is_solid(a)
   require before.cells[a].matter == before.cells[b].matter

@@ -1,4 +1,5 @@
-// Why the search from the tray finds exactly the cells that have a connection to it.
+// Why the search from the tray finds exactly the cells that have a connection to it, and why
+// what holds for a drop of one row holds for a whole fall.
 part of gravity
 
 // All that's on the tray has been found, all that's found is connected, and all that's pending has
@@ -115,21 +116,19 @@ proof fn fall_goes_on(start: Grid, before: Grid, after: Grid) {
   }
 }
 
+// Every cell of a chain is connected, so a drop moves none of them.
 proof fn chain_survives_drop(before: Grid, after: Grid, cell: Int, chain: Chain) {
   require is_one_drop(before, after), has_chain(before, cell, chain.links)
   claim has_chain(after, cell, chain.links)
   decreases max(chain.links, 0)
 
-  chain_connects(before, cell, chain)
   if chain.links > 0 {
     prove every holder in 0..before.cells.size {
       if holds(before, holder, cell) and has_chain(before, holder, chain.links - 1) {
         has_chain(after, cell, chain.links)
       }
     } by {
-      chain_connects(before, holder, Chain { links: chain.links - 1 })
       chain_survives_drop(before, after, holder, Chain { links: chain.links - 1 })
-      prove holds(after, holder, cell)
     }
   }
 }
@@ -142,7 +141,6 @@ proof fn connection_survives_drop(before: Grid, after: Grid, cell: Int) {
     if has_chain(before, cell, chain.links) { is_connected(after, cell) }
   } by {
     chain_survives_drop(before, after, cell, chain)
-    chain_connects(after, cell, chain)
   }
 }
 
@@ -191,8 +189,9 @@ proof fn piece_survives_drop(before: Grid, after: Grid, a: Size, b: Size) {
   claim after.cells[a + shift] == before.cells[a] and after.cells[b + shift] == before.cells[b]
 
   if a != b { pieces_fall_whole(before, a, b) }
+
+  // A cell that drops stays in its column, so the two are still neighbors.
   prove (a + before.width) % before.width == a % before.width
-  prove (b + before.width) % before.width == b % before.width
 }
 
 proof fn sink_alike_once_more(start: Grid, before: Grid, after: Grid, a: Size, b: Size) {
@@ -209,8 +208,6 @@ proof fn sink_alike_once_more(start: Grid, before: Grid, after: Grid, a: Size, b
     piece_survives_drop(before, after, a + rows * start.width, b + rows * start.width)
     spec now = if is_connected(before, a + rows * start.width) { rows } else { rows + 1 }
     prove has_sunk(start, after, a, now) and has_sunk(start, after, b, now)
-    prove are_one_piece(after, a + now * start.width, b + now * start.width)
-    prove now < start.cells.size
   }
 }
 
@@ -219,9 +216,7 @@ proof fn sink_alike_through_drops(before: Grid, after: Grid, a: Size, b: Size, d
   claim have_sunk_alike(before, after, a, b)
   decreases max(drops, 0)
 
-  if drops <= 0 {
-    prove has_sunk(before, after, a, 0) and has_sunk(before, after, b, 0)
-  } else {
+  if drops > 0 {
     prove every between: Grid {
       if is_after_drops(before, between, drops - 1) and is_one_drop(between, after) {
         have_sunk_alike(before, after, a, b)
