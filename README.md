@@ -76,18 +76,38 @@ by 150 nearly two minutes. Saving frames melts the block a second time.
 These are proved:
 
 - Every cell of the original ice is counted as either still frozen or melted.
-- An object is released only when no ice touches it, even at a corner, and it's released in the
-  first step that ends that way. A time that has been noted never changes.
+- A step releases an object only when no ice touches it, even at a corner, and does so as soon as
+  that's true. The time that it notes, for a release or an appearance, is its own.
+- An object appears no later than it's released. No time is noted ahead of the clock, and one that
+  has been noted never changes.
 - Before each step of melting, all that's left has a connection to the tray.
-- As pieces fall, a cell moves down if and only if it has no connection. Neighboring cells that were
-  drawn as one piece of ice, one object or one piece of insulation move together. No part of an
-  object or of the insulation is lost.
-- A cell of ice melts just when its heat reaches what melting needs.
-- Passing heat from cell to cell neither makes nor loses any.
+- A step takes away just the ice whose heat has reached what melting needs. Apart from that, things
+  only fall, a row at a time, and a cell moves down if and only if it has no connection.
+- Over a whole fall, what had a connection stays where it is, and all else comes straight down.
+  Neighboring cells that were drawn as one piece of ice, one object or one piece of insulation come
+  down equally far. No part of an object or of the insulation is lost.
+- In a step, each cell gains or loses only what its paths carry. A path between two cells neither
+  makes nor loses heat, and every other path brings the temperature of the room or of the warm
+  sides. None leads to air, or to ice that has drained away.
+- The paths are never out of date. They're those of the block's present shape, with the warm sides
+  and the settings as they were drawn.
 
-These are only tested: reading the drawing; where heat flows and how fast; that nothing gets warmer
-or colder than its surroundings; which cells count as connected, against a plain version; when an
-object appears; that the melt ends; and all that the timeline's text and the frames show. Overflow
-and indexes are checked at run time.
+The proofs stop at the block and the times that are noted for it. They cover the calls that return,
+and they share with the code its rule for which cell holds which, and its figure for the heat of
+melting. So these are only tested:
+
+| What | How |
+|-|-|
+| Which paths there are, how fast each material and surface passes heat, and the temperature that a cell's heat gives it | Against a plain version with its own figures, on generated blocks, materials and warm sides, in each shape of a melt |
+| The heat of melting, and the length of a step | Against times and amounts worked out by hand |
+| That nothing gets warmer or colder than its surroundings, and that a melt in a warm room ends | On generated blocks. The length of a step is also tried for every cell size and pair of materials |
+| Which cell holds which, when an object appears, and that a run notes only what its steps do | Against plain versions, on generated blocks |
+| That the frames and the timeline tell the same story | One drawing's saved frames are read back from their pixels. Their captions, lanes, ice and water are compared with the printed timeline |
+| The objects' colors and frost, and the heaters | By reading frames back, with generated warm sides for the heaters |
+| Reading the drawing, the timeline's text, the options and the saved files | By examples, and on damaged drawings |
+
+The generated blocks have 4 by 5 cells. Scripts melt the two examples and a block of 120 by 80, and
+check that everything melts and comes free. Nothing checks the textures, the lighting or the falling
+drops. Overflow and indexes are checked at run time.
 
 The times haven't been compared with a real block. NOTES.md says what the model assumes.
