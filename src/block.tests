@@ -53,6 +53,17 @@ test "a piece falls in the step that melts its support" {
   expect sketches.to_text(block.grid) == ".../AAA/.%." and block.melted_ice == 1
 }
 
+// The slab slides a row down the foam, onto A. Then the foam's own pillar melts away.
+test "insulation that the ice has slid off doesn't stick to it again on its way down" {
+  var drawn = sketches.drawing_of(sketches.from_text("###%/###%/###%/...#/AA.#/AA.#"))
+  drawn.warm_sides = WarmSides { right: Set.of([3, 4, 5]), tray: Set.of([3]) }
+  var block = Block.new(drawn)
+  expect sketches.to_text(block.grid) == "...%/###%/###%/####/AA.#/AA.#"
+
+  while block.melted_ice < 3 { _ = block.step() }
+  expect sketches.to_text(block.grid) == "..../###./###./###%/AA.%/AA.%"
+}
+
 test "a drawing that's the same on both sides melts the same on both sides" {
   var block = block_of(".####./##AA##/######/%####%")
   while block.has_ice() {
