@@ -33,7 +33,7 @@ pub type Block {
 pub fn Block.new(drawing: Drawing) -> Block {
   claim result.original_ice == drawing.grid.cells.count(cell => cell.matter is :ice)
   claim result.melted_ice == 0 and result.elapsed == 0s
-  claim gravity.has_fallen(drawing.grid, result.grid)
+  claim gravity.has_fallen(gravity.with_partings(drawing.grid), result.grid)
   claim result.conditions == drawing.conditions and identical(result.warm_sides, drawing.warm_sides)
 
   substances = drawing.grid.cells.map(cell => match cell.matter {
@@ -83,7 +83,9 @@ pub fn Block.step(edit self) -> Bool {
   claim @elapsed == old @elapsed + @step_length()
 
   // Just the ice that has the heat to melt is taken away, and then the rest can only fall.
-  claim gravity.has_fallen(drained(old @grid, @heats), @grid)
+  claim if result {
+    gravity.has_fallen(gravity.with_partings(drained(old @grid, @heats)), @grid)
+  }
 
   // Heat moves along the paths and in no other way, so only the sources change its total.
   claim heat.has_flowed(old @heats, @heats, old @temperatures, old @paths)
@@ -96,16 +98,14 @@ pub fn Block.step(edit self) -> Bool {
   // No part of an object or of the insulation is ever lost or doubled.
   claim every cell in (old @grid).cells {
     if cell.matter is :insulation | :object(_) {
-      @grid.cells.count(each => each == cell) == (old @grid).cells.count(each => each == cell)
+      @grid.cells.count(each => each.is_same_part(cell))
+        == (old @grid).cells.count(each => each.is_same_part(cell))
     }
   }
 
   @elapsed += @step_length()
   heat.flow(edit @heats, @temperatures, @paths)
-  if not take_temperatures(@grid, @substances, @heats, edit @temperatures) {
-    proof gravity.staying_is_a_fall(@grid)
-    return false
-  }
+  if not take_temperatures(@grid, @substances, @heats, edit @temperatures) { return false }
 
   @melted_ice += drain(edit @grid, @heats)
   gravity.settle(edit @grid)

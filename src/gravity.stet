@@ -1,5 +1,5 @@
 // Finds what the tray holds up, and drops the rest.
-import ./grid { Grid, Matter }
+import ./grid { Cell, Grid, Matter }
 
 part proofs/gravity
 
@@ -18,6 +18,15 @@ fn were_drawn_together(grid: Grid, a: Size, b: Size) -> Bool {
   grid.cells[a].origin - grid.cells[b].origin == a - b
 }
 
+// Ice that has slid off insulation doesn't take hold of it again, even if the insulation catches
+// up.
+fn has_slid_off(grid: Grid, holder: Size, cell: Size) -> Bool {
+  grid.cells[cell].matter is :insulation
+    and grid.cells[holder].matter is :ice
+    and (holder - cell).abs() == 1
+    and grid.cells[max(holder, cell)].has_parted
+}
+
 fn is_on_tray(grid: Grid, cell: Int) -> Bool {
   grid.is_solid(cell) and cell >= grid.cells.size - grid.width
 }
@@ -29,6 +38,7 @@ fn holds(grid: Grid, holder: Int, cell: Int) -> Bool {
   grid.are_neighbors(holder, cell)
     and were_drawn_together(grid, holder, cell)
     and can_carry(grid.cells[holder].matter, grid.cells[cell].matter)
+    and not has_slid_off(grid, holder, cell)
 }
 
 // Whether a chain of `links` holds leads from the tray to `cell`.
@@ -156,22 +166,54 @@ fn drop_one_row(edit grid: Grid) -> Bool {
   has_moved
 }
 
+// Marks the cells that earlier falls have parted, before the next can bring them level again. No
+// two cells part and meet again in a single fall, since whatever stops stays where it is.
+pub fn with_partings(take grid: Grid) -> Grid {
+  claim result.width == (old grid).width and result.height == (old grid).height
+  claim result.cells.size == (old grid).cells.size and every index, was in (old grid).cells {
+    result.cells[index]
+      == Cell { ..was, has_parted: was.has_parted or is_apart_from_left(old grid, index) }
+  }
+
+  claim every wanted: Cell {
+    result.cells.count(cell => cell.is_same_part(wanted))
+      == (old grid).cells.count(cell => cell.is_same_part(wanted))
+  }
+
+  for index in 0..grid.cells.size {
+    if is_apart_from_left(grid, index) { grid.cells[index].has_parted = true }
+  }
+
+  grid
+}
+
+fn is_apart_from_left(grid: Grid, cell: Size) -> Bool {
+  cell > 0 and not were_drawn_together(grid, cell - 1, cell)
+}
+
 pub fn settle(edit grid: Grid) {
-  claim has_fallen(old grid, grid) and is_at_rest(grid)
-  claim is_permutation(grid.cells, old grid.cells)
+  spec start = with_partings(old grid)
+  claim has_fallen(start, grid) and is_at_rest(grid)
+  claim is_permutation(grid.cells, start.cells)
   claim grid.width == old grid.width and grid.height == old grid.height
 
+  grid = with_partings(grid)
   loop {
     // All that has happened so far is a run of one-row drops.
-    invariant has_fallen(old grid, grid)
+    invariant has_fallen(start, grid)
 
     spec before = grid
     if not drop_one_row(edit grid) { return }
-    proof fall_goes_on(old grid, before, grid)
+    proof fall_goes_on(start, before, grid)
   }
 }
 
-pub proof fn staying_is_a_fall(grid: Grid) { claim has_fallen(grid, grid) }
+// Marking those cells neither gives a connection nor takes one away.
+pub proof fn partings_keep_connections(grid: Grid, cell: Int) {
+  claim is_connected(with_partings(grid), cell) == is_connected(grid, cell)
+
+  same_holds_connect_alike(with_partings(grid), grid, cell)
+}
 
 // A fall breaks nothing. Two neighbors of the same matter that were drawn together are both
 // connected or both loose, so they fall as one.

@@ -5,7 +5,12 @@ pub type Matter = air | ice | insulation | object(Size)
 
 // `origin` is the index at which the cell was drawn. It stays with the cell when that falls, so
 // whatever else is known about a cell, such as its heat, is kept by origin and never has to move.
-pub data Cell { matter: Matter, origin: Size }
+// `has_parted` says that an earlier fall took it away from the cell that was drawn on its left.
+pub data Cell { matter: Matter, origin: Size, has_parted: Bool = false }
+
+pub spec fn Cell.is_same_part(self, other: Cell) -> Bool {
+  @origin == other.origin and @matter == other.matter
+}
 
 pub data Grid { width: Size, height: Size, cells: List<Cell> }
   where width > 0 and cells.size == width * height

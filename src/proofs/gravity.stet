@@ -88,6 +88,30 @@ proof fn all_are_found(grid: Grid, is_found: [Bool]) {
   }
 }
 
+spec fn has_same_holds(one: Grid, other: Grid) -> Bool {
+  one.cells.size == other.cells.size
+    and every cell: Int { is_on_tray(one, cell) == is_on_tray(other, cell) }
+    and every holder: Int, cell: Int { holds(one, holder, cell) == holds(other, holder, cell) }
+}
+
+proof fn same_holds_chain_alike(one: Grid, other: Grid, links: Int) {
+  require has_same_holds(one, other)
+  claim every cell: Int { has_chain(one, cell, links) == has_chain(other, cell, links) }
+
+  if links > 0 { same_holds_chain_alike(one, other, links - 1) }
+}
+
+proof fn same_holds_connect_alike(one: Grid, other: Grid, cell: Int) {
+  require has_same_holds(one, other)
+  claim is_connected(one, cell) == is_connected(other, cell)
+
+  prove every chain: Chain {
+    has_chain(one, cell, chain.links) == has_chain(other, cell, chain.links)
+  } by {
+    same_holds_chain_alike(one, other, chain.links)
+  }
+}
+
 // A cell with no connection isn't on the tray, and nothing that's connected is right below it.
 proof fn loose_cells_have_room(grid: Grid) {
   claim every cell in 0..grid.cells.size {
