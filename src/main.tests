@@ -1,6 +1,6 @@
 // These tests run the real main on a simulated machine.
 import server/scenarios {
-  CommandResult, read_file, read_file_bytes, run_command, start_command, write_file,
+  CommandResult, main_host, read_file, read_file_bytes, run_command, start_command, write_file,
 }
 import ./pictures { Picture }
 
@@ -275,6 +275,15 @@ test "the drawing is never saved over" with scenarios {
 
       expect read_file("show/{name}") == pair
     }
+  })
+}
+
+test "nor is it on a disk that ignores case, as a Mac's does" with scenarios {
+  with_tool(() => {
+    main_host().edit_disk(disk => { disk.ignores_case = true })
+    write_file("show/Timeline.txt", pair)
+    outcome = run_command("show/Timeline.txt --out show --frames 2 --scale 1")
+    expect read_file("show/Timeline.txt") == pair and outcome.exit_code == 3
   })
 }
 
