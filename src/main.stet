@@ -79,6 +79,11 @@ fn save_all(folder: Path, drawn: Drawing, outcome: Exhibit, options: Options) {
 }
 
 fn run(options: Options) {
+  // No file is replaced or removed until the disk has said that it isn't the drawing.
+  claim before io.save(file, _, _) { io.is_same_file(options.drawing.path(), file) returned false }
+  claim before io.remove(file, _) { io.is_same_file(options.drawing.path(), file) returned false }
+  claim never uses files except [files.read, io.make_folders, io.save, io.remove]
+
   drawn = read_drawing(options.drawing)
   var outcome = Exhibit.new(drawn)
   outcome.run_until(options.until)
