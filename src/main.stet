@@ -43,6 +43,13 @@ fn frame_number(name: Str) -> Int? {
   if 0 <= number < 10_000 and name == frame_name(number) { number } else { none }
 }
 
+// The disk is asked about each file, since it may know one file by several names.
+fn spare_drawing(file: Path, options: Options) {
+  if io.is_same_file(options.drawing.path(), file) {
+    fail Failure.unwritable("the output would be saved over the drawing")
+  }
+}
+
 // The frames can't be spaced until it's known when the melt ends, so this melts the block again.
 fn save_frames(folder: Path, drawn: Drawing, outcome: Exhibit, options: Options) {
   scale = options.scale else frame.fitting_scale(drawn)
@@ -51,13 +58,17 @@ fn save_frames(folder: Path, drawn: Drawing, outcome: Exhibit, options: Options)
   for number in 0..options.frames {
     replay.run_until(total * number / (options.frames - 1))
     picture = frame.render(drawn, replay, total, scale)
-    io.save("{folder}/{frame_name(number)}", picture.to_ppm(), durable: false)
+    file: Path = "{folder}/{frame_name(number)}"
+    spare_drawing(file, options)
+    io.save(file, picture.to_ppm(), durable: false)
   }
 
   // The last frames of an earlier, longer run would end up in this one's video.
   for name in io.list_names(folder) {
     if frame_number(name) is some(number) and number >= options.frames {
-      io.remove("{folder}/{name}")
+      file: Path = "{folder}/{name}"
+      spare_drawing(file, options)
+      io.remove(file)
     }
   }
 }
@@ -66,13 +77,7 @@ fn save_frames(folder: Path, drawn: Drawing, outcome: Exhibit, options: Options)
 fn save_all(folder: Path, drawn: Drawing, outcome: Exhibit, options: Options) {
   timeline_file: Path = "{folder}/timeline.txt"
   io.make_folders(folder)
-  for name in io.list_names(folder) {
-    is_ours = name == "timeline.txt" or frame_number(name) is not none
-    if is_ours and io.is_same_file(options.drawing.path(), "{folder}/{name}") {
-      fail Failure.unwritable("the output would be saved over the drawing")
-    }
-  }
-
+  spare_drawing(timeline_file, options)
   io.remove(timeline_file)
   save_frames(folder, drawn, outcome, options)
   io.save(timeline_file, timeline.report(drawn, outcome))
