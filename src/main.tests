@@ -1,6 +1,7 @@
 // These tests run the real main on a simulated machine.
 import server/scenarios {
-  CommandResult, main_host, read_file, read_file_bytes, run_command, start_command, write_file,
+  CommandResult, main_host, power_loss, read_file, read_file_bytes, run_command, start_command,
+  write_file,
 }
 import ./pictures { Picture }
 
@@ -261,6 +262,21 @@ test "a run that fails partway leaves no timeline beside its frames" with scenar
     write_file("show/frame-0001.ppm/in-the-way", "")
     expect run_command("pair --out show --frames 2 --scale 1").exit_code == 3
     expect read_file("show/timeline.txt") is none
+  })
+}
+
+// The timeline, and the first three frames.
+fn saved_files() -> List<List<u8>?> {
+  [read_file_bytes("show/timeline.txt"), saved_frame(0), saved_frame(1), saved_frame(2)]
+}
+
+test "a power cut just after a run loses none of its frames" with scenarios {
+  with_tool(() => {
+    expect run_command("pair --out show --frames 3 --scale 1").exit_code == 0
+    before = saved_files()
+    power_loss()
+    expect saved_files().map(file => file?.size) == before.map(file => file?.size)
+    expect saved_files() == before
   })
 }
 
