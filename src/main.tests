@@ -280,6 +280,30 @@ test "a power cut just after a run loses none of its frames" with scenarios {
   })
 }
 
+// Saves a time-lapse by each command in turn, and returns the files that each left.
+fn whole_time_lapses(commands: [Str]) -> List<List<List<u8>?>> {
+  var wholes = List<List<List<u8>?>>()
+  for command in commands {
+    expect run_command(command).exit_code == 0
+    wholes.push(saved_files())
+  }
+
+  wholes
+}
+
+const short_run = "pair --out show --frames 2 --scale 1 --until 1h"
+const long_run = "trio --out show --frames 3 --scale 1 --until 2h"
+
+test "whatever fails, a timeline is only ever beside all of its own frames" with scenarios {
+  with_tool(() => {
+    wholes = whole_time_lapses([short_run, long_run])
+    outcome = simulate(() => run_command(short_run))
+    power_loss()
+    expect read_file("show/timeline.txt") is none or wholes.has(saved_files())
+    expect outcome.exit_code != 0 or saved_files() == wholes[0]
+  })
+}
+
 test "the drawing is never saved over" with scenarios {
   with_tool(() => {
     for name in ["timeline.txt", "frame-0000.ppm", "frame-0099.ppm"] {
