@@ -60,7 +60,7 @@ fn save_frames(folder: Path, drawn: Drawing, outcome: Exhibit, options: Options)
     picture = frame.render(drawn, replay, total, scale)
     file: Path = "{folder}/{frame_name(number)}"
     spare_drawing(file, options)
-    io.save(file, picture.to_ppm(), durable: false)
+    io.save(file, picture.to_ppm())
   }
 
   // The last frames of an earlier, longer run would end up in this one's video.
