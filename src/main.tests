@@ -1,7 +1,7 @@
 // These tests run the real main on a simulated machine.
 import server/scenarios {
   CommandResult, main_host, power_loss, read_file, read_file_bytes, run_command, start_command,
-  write_file,
+  wait, write_file,
 }
 import ./pictures { Picture }
 
@@ -301,6 +301,18 @@ test "whatever fails, a timeline is only ever beside all of its own frames" with
     power_loss()
     expect read_file("show/timeline.txt") is none or wholes.has(saved_files())
     expect outcome.exit_code != 0 or saved_files() == wholes[0]
+  })
+}
+
+test "a run that starts while another is saving doesn't mix their frames" with scenarios {
+  with_tool(() => {
+    slow_run = "trio --out show --frames 20 --scale 1 --until 2h"
+    wholes = whole_time_lapses([short_run, slow_run])
+    first = start_command(slow_run)
+    wait(50ms)
+    expect read_file("show/timeline.txt") is none
+    expect run_command(short_run).exit_code == 0 and first.wait_for_exit(1m) == 0
+    expect wholes.has(saved_files())
   })
 }
 
