@@ -1,7 +1,7 @@
 // These tests run the real main on a simulated machine.
 import server/scenarios {
-  CommandResult, main_host, power_loss, read_file, read_file_bytes, run_command, start_command,
-  wait, write_file,
+  CommandResult, check_concurrent, main_host, power_loss, read_file, read_file_bytes, run_command,
+  start_command, wait, write_file,
 }
 import ./pictures { Picture }
 
@@ -314,6 +314,11 @@ test "a run that starts while another is saving doesn't mix their frames" with s
     expect run_command(short_run).exit_code == 0 and first.wait_for_exit(1m) == 0
     expect wholes.has(saved_files())
   })
+}
+
+test "however two runs overlap, the folder ends up as if one had come first" with scenarios {
+  (first, second) = each((short_run, long_run), (long_run, short_run))
+  with_tool(() => check_concurrent(first, second))
 }
 
 test "the drawing is never saved over" with scenarios {
