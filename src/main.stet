@@ -73,10 +73,16 @@ fn save_frames(folder: Path, drawn: Drawing, outcome: Exhibit, options: Options)
   }
 }
 
+// Runs that save to the same folder take turns, unless its disk has no locks.
+fn wait_for_turn(folder: Path) -> io.Lock? {
+  some(io.lock("{folder}/")) catch io.Error { reason: :unsupported, .. } { none }
+}
+
 // The timeline goes first and comes back last, so a folder that has one holds a whole time-lapse.
 fn save_all(folder: Path, drawn: Drawing, outcome: Exhibit, options: Options) {
   timeline_file: Path = "{folder}/timeline.txt"
   io.make_folders(folder)
+  _turn = wait_for_turn(folder)
   spare_drawing(timeline_file, options)
   io.remove(timeline_file)
   save_frames(folder, drawn, outcome, options)
@@ -87,7 +93,7 @@ fn run(options: Options) {
   // No file is replaced or removed until the disk has said that it isn't the drawing.
   claim before io.save(file, _, _) { io.is_same_file(options.drawing.path(), file) returned false }
   claim before io.remove(file, _) { io.is_same_file(options.drawing.path(), file) returned false }
-  claim never uses files except [files.read, io.make_folders, io.save, io.remove]
+  claim never uses files except [files.read, io.make_folders, io.lock, io.save, io.remove]
 
   drawn = read_drawing(options.drawing)
   var outcome = Exhibit.new(drawn)

@@ -321,6 +321,13 @@ test "however two runs overlap, the folder ends up as if one had come first" wit
   with_tool(() => check_concurrent(first, second))
 }
 
+test "a disk that has no locks can still be saved to" with scenarios {
+  with_tool(() => {
+    main_host().edit_disk(disk => { disk.has_flock = false })
+    expect run_command(short_run).exit_code == 0 and saved_frame(1) is not none
+  })
+}
+
 test "the drawing is never saved over" with scenarios {
   with_tool(() => {
     for name in ["timeline.txt", "frame-0000.ppm", "frame-0099.ppm"] {
