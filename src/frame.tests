@@ -108,6 +108,20 @@ test "the scene has ice, air and other things where the block has them, all thro
   }
 }
 
+test "the ice that holds a ring by its hole can be seen, and so can an empty hole and a bubble" {
+  drawn = drawing.parse("""
+    H: stone #ff0000 Held
+    F: stone #ff0000 Free
+    picture:
+    HHH.FFF.###
+    H#H.F.F.#.#
+    HHH.FFF.###
+    ===========
+    """)
+  middles = picture_of(drawn, Exhibit.new(drawn)).sights(3, 5)[11..]
+  expect [middles[1], middles[5], middles[9]] == [Sight.ice, :air, :air]
+}
+
 test "there's a heater at each warm side, and nowhere else" (heaters: sketches.Heaters) {
   var drawn = sketches.drawing_of(sketches.from_text("..../.##./.A#./.##%/.#B%"))
   drawn.warm_sides = heaters.warm_sides()
