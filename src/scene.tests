@@ -1,3 +1,5 @@
+import ./drawing { Conditions }
+import ./frame
 import ./sketches
 
 test "every point of any scene has a color, even beyond its edges" (marks: sketches.Scribble) {
@@ -11,6 +13,44 @@ test "every point of any scene has a color, even beyond its edges" (marks: sketc
       expect [paint.r, paint.g, paint.b].all(level => 0.0 <= level <= 1.1)
     }
   }
+}
+
+// Air is dark, ice is blue and foam is pink. The first object is yellow here, and the second green.
+fn looks_like(paint: Rgb) -> Matter {
+  if max(paint.r, max(paint.g, paint.b)) < 0.45 { return :air }
+  if paint.r < paint.g < paint.b { return :ice }
+  if paint.b > paint.g { return :insulation }
+  if paint.r > 0.7 * paint.g { :object(0) } else { :object(1) }
+}
+
+fn expect_each_cell_to_show(grid: Grid, scale: frame.Scale) {
+  var drawn = sketches.drawing_of(grid, Conditions { cell_size: 100 })
+  drawn.objects[0].color = 0xffff00
+  drawn.objects[1].color = 0x00ff00
+  var exhibit = Exhibit.new(drawn)
+  loop {
+    scene = Scene(drawn, exhibit, scale)
+    for index, cell in exhibit.block.grid.cells {
+      middle = vec2(F32(index % grid.width) + 0.5, F32(index / grid.width) + 0.5)
+      expect looks_like(scene.color_at(middle)) == cell.matter
+    }
+
+    if not exhibit.block.has_ice() { return }
+    exhibit.run_until(exhibit.block.elapsed + 3h)
+  }
+}
+
+test "the middle of each cell shows what's in it, at any scale and all through a melt" (
+  marks: sketches.Scribble,
+  scale: frame.Scale,
+) {
+  expect_each_cell_to_show(sketches.from_scribble(marks), scale)
+}
+
+test "so it does when one cell of anything is surrounded by anything else" {
+  var matter = List.filled(9, each(sketches.Mark.all).matter)
+  matter[4] = each(sketches.Mark.all).matter
+  expect_each_cell_to_show(Grid.of(3, 3, matter), each(1, 5, 32))
 }
 
 // A star for each cell of air that's brighter for the warm sides.
