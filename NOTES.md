@@ -39,8 +39,7 @@ SPEC.md is a short brief, so these were decided here. The owner may want them ot
 - All metal conducts as stainless steel does.
 - A drawing with no ice, or with an object that's missing or in several parts, is refused.
 - There are from 2 to 10,000 frames. timeline.txt is saved last, so a run that fails leaves none.
-- Frames round off corners, so a bubble of a single cell is painted as ice. It's still air in the
-  melt.
+- Frames round off corners, but the middle of each cell always shows what's in it.
 - Objects that are given no color take one of seven by their place in the list, so the eighth looks
   like the first.
 - Captions are in capitals without accents. Other alphabets show as question marks there, and long

@@ -18,6 +18,9 @@ const palette: [u32] = [0xe3b040, 0xf0705a, 0x58c98b, 0xb98af0, 0xeadcbc, 0x4f7d
 // cell.
 const outline: F32 = 0.42
 
+// Within this distance of its middle, a cell shows what's in it, whatever surrounds it.
+const core_radius: F32 = 0.28
+
 pub fn object_color(drawing: Drawing, object: Size) -> Rgb {
   color(drawing.objects[object].color else palette[object % palette.size])
 }
@@ -148,8 +151,16 @@ fn blend(taps: [Tap], amount_in: fn(Tile) -> F32) -> Blend {
 // How much an edge faces the light, which is above and to the left. It's negative in the shade.
 fn Blend.light(self) -> F32 { @slope.dot(vec2(0.5, 0.85)) }
 
-fn Scene.coverage(self, shape: Blend) -> F32 {
-  smoothstep(outline - @blur * 0.6, outline + @blur * 0.6, shape.amount)
+// How much of the pixel at `at` is covered by `shape`, which is the blend of `matter`.
+fn Scene.coverage(self, matter: Matter, shape: Blend, taps: [Tap], at: Vec2) -> F32 {
+  rounded = smoothstep(outline - @blur * 0.6, outline + @blur * 0.6, shape.amount)
+  own = taps[taps.size / 2].tile.matter
+  distance = at.map(value => shading.fract(value) - 0.5).length()
+  in_core = smoothstep(core_radius + @blur * 0.5, core_radius - @blur * 0.5, distance)
+  if own == matter { return rounded + (1.0 - rounded) * in_core }
+
+  // Ice stays behind the things that are painted over it.
+  if matter is :ice and own is not :air { rounded } else { rounded * (1.0 - in_core) }
 }
 
 // `at` is in cells, from the grid's top left corner.
@@ -169,14 +180,14 @@ pub fn Scene.color_at(self, at: Vec2) -> Rgb {
   }
 
   place = vec2(at.x, at.y - thing.fallen)
+  coverage = @coverage(thing.matter, shape, taps, at)
   match thing.matter {
     :air | :ice => paint
-    :insulation =>
-      paint.mix(lit(foam_color * (0.85 + 0.25 * noise(place * 2.6)), shape), @coverage(shape))
+    :insulation => paint.mix(lit(foam_color * (0.85 + 0.25 * noise(place * 2.6)), shape), coverage)
     :object(object) => {
       look = @looks[object]
       surface = lit(look.paint * (0.92 + 0.14 * noise(place * 0.9)), shape)
-      paint.mix(surface.mix(ice_color, look.frost), @coverage(shape))
+      paint.mix(surface.mix(ice_color, look.frost), coverage)
     }
   }
 }
@@ -202,7 +213,7 @@ fn Scene.with_ice(self, behind: Rgb, taps: [Tap], at: Vec2) -> Rgb {
   rim = smoothstep(0.95, outline, body.amount) * (0.5 + 0.5 * body.light())
   whiteness = cloud + 0.2 * smoothstep(0.45, 0.9, streaks) + rim + 0.45 * @bubble(place)
   clear = behind.mix(ice_color, 0.62 + 0.2 * smoothstep(4.0, 0.5, depth))
-  behind.mix(clear.mix(frost_color, saturate(whiteness)), @coverage(body))
+  behind.mix(clear.mix(frost_color, saturate(whiteness)), @coverage(:ice, body, taps, at))
 }
 
 // About one cell in ten has a speck of trapped air. It's only for show.
