@@ -43,6 +43,11 @@ fn frame_number(name: Str) -> Int? {
   if 0 <= number < 10_000 and name == frame_name(number) { number } else { none }
 }
 
+// Frames are evenly spaced, from the start to `total`.
+fn frame_time(total: Duration, number: Int, count: FrameCount) -> Duration {
+  total * number / (count - 1)
+}
+
 // The disk is asked about each file, since it may know one file by several names.
 fn spare_drawing(file: Path, options: Options) {
   if io.is_same_file(options.drawing.path(), file) {
@@ -56,7 +61,7 @@ fn save_frames(folder: Path, drawn: Drawing, outcome: Exhibit, options: Options)
   total = outcome.block.elapsed
   var replay = Exhibit.new(drawn)
   for number in 0..options.frames {
-    replay.run_until(total * number / (options.frames - 1))
+    replay.run_until(frame_time(total, number, options.frames))
     picture = frame.render(drawn, replay, total, scale)
     file: Path = "{folder}/{frame_name(number)}"
     spare_drawing(file, options)

@@ -117,6 +117,11 @@ test "saves the timeline, and frames that are evenly spaced from the start to th
   })
 }
 
+test "the frames of a very long run go on to its end" {
+  expect frame_time(50_000h, 9_999, 10_000) == 50_000h
+  expect frame_time(2_000_000h, 180, 201) == 1_800_000h
+}
+
 fn saved_picture(number: Int) -> Picture {
   Picture(saved_frame(number) else panic("no such frame"))
 }
