@@ -45,7 +45,9 @@ fn frame_number(name: Str) -> Int? {
 
 // Frames are evenly spaced, from the start to `total`.
 fn frame_time(total: Duration, number: Int, count: FrameCount) -> Duration {
-  total * number / (count - 1)
+  // `total * number` would be clamped to the longest Duration.
+  micros = total.micros().mul_div(number, count - 1, :floor) else panic("it's no more than `total`")
+  micros * 1us
 }
 
 // The disk is asked about each file, since it may know one file by several names.
