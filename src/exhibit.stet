@@ -80,10 +80,16 @@ pub fn Exhibit.new(drawing: Drawing) -> Exhibit {
 
 // Takes every whole step that fits before `time`, but stops when the last of the ice has melted.
 pub fn Exhibit.run_until(edit self, time: Duration) {
+  claim @block.elapsed == old @block.elapsed or old @block.elapsed < @block.elapsed <= time
+  claim not @block.has_ice() or @block.elapsed + @block.step_length() > time
+  claim if not (old @block).has_ice() { @block.elapsed == old @block.elapsed }
+
   while @block.has_ice() and @block.elapsed + @block.step_length() <= time { @step() }
 }
 
 fn Exhibit.step(edit self) {
+  claim @block.elapsed == old @block.elapsed + (old @block).step_length()
+
   // An object is released only when no ice touches it, and the time that's noted is now.
   claim @fates.size == (old @fates).size
   claim every object, fate in @fates {
