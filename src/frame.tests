@@ -93,6 +93,12 @@ test "each object has its own color, under as much frost as its own fate calls f
   expect is_near(middles[14], 0xb9, 0x8a, 0xf0)
 }
 
+test "a lane's caption is dim until its object appears" {
+  drawn =
+    drawing.parse("H: stone Hidden\nS: stone Seen\nF: stone Free\npicture:\n###...\n#H#S.F\n======")
+  expect picture_of(drawn, Exhibit.new(drawn)).lit_lanes() == [false, true, true]
+}
+
 test "the scene has ice, air and other things where the block has them, all through a melt" {
   drawn = drawing.parse(block)
   var exhibit = Exhibit.new(drawn)

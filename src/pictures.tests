@@ -84,6 +84,15 @@ fn Picture.line_tops(self) -> List<Int> {
 // The heading, and then the name and status in each lane.
 pub fn Picture.captions(self) -> List<Text> { @line_tops().map(y => @words_at(y)) }
 
+// Whether each lane's name and status have any white in them, and not just dim ink.
+pub fn Picture.lit_lanes(self) -> List<Bool> {
+  @line_tops()[1..].map(top => {
+    // A name's first letter, and the status, which is right of the track.
+    columns = List.filled_by(10, x => 24 + x) + List.filled_by(180, x => @width - 204 + x)
+    columns.any(x => @color_at(x, top) == white)
+  })
+}
+
 // The colors along each lane's track, from left to right. A track is the longest stretch of its row
 // that isn't bare panel.
 pub fn Picture.tracks(self) -> List<List<Int>> {
