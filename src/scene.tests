@@ -77,6 +77,19 @@ test "each warm side glows along its own row or column, up to the first thing in
   expect glow_in(arch, WarmSides { tray: Set.of([2]) }) == "...../.###./.#*#."
 }
 
+fn wall_color(grid: Grid, warm: WarmSides, at: Vec2) -> Rgb {
+  var drawn = sketches.drawing_of(grid)
+  drawn.warm_sides = warm
+  Scene(drawn, Exhibit.new(drawn), 3).color_at(at)
+}
+
+test "a tray that's warm at its end doesn't look like warm air from that side" {
+  grid = sketches.from_text("##")
+  far_left = vec2(-9.0, 0.5)
+  expect wall_color(grid, WarmSides { tray: Set.of([0]) }, far_left)
+    == wall_color(grid, WarmSides {}, far_left)
+}
+
 test "ice draws back as it thaws" {
   drawn = sketches.drawing_of(sketches.from_text("#"))
   var exhibit = Exhibit.new(drawn)
