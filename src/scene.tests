@@ -90,6 +90,36 @@ test "a tray that's warm at its end doesn't look like warm air from that side" {
     == wall_color(grid, WarmSides {}, far_left)
 }
 
+test "beside the grid only the rows' warm sides glow, and above it only the columns'" (
+  marks: sketches.Scribble,
+  heaters: sketches.Heaters,
+) {
+  grid = sketches.from_scribble(marks)
+  warm = heaters.warm_sides()
+  rows = WarmSides { left: warm.left, right: warm.right }
+  columns = WarmSides { top: warm.top, tray: warm.tray }
+  for step in -2..5 {
+    along = F32(step) + 0.5
+    for beside in [vec2(-2.0, along), vec2(6.0, along)] {
+      expect wall_color(grid, warm, beside) == wall_color(grid, rows, beside)
+    }
+
+    above = vec2(along, -2.0)
+    expect wall_color(grid, warm, above) == wall_color(grid, columns, above)
+  }
+
+  // A warm side's own glow does reach it.
+  for y in warm.left {
+    beside = vec2(-2.0, F32(y) + 0.5)
+    expect wall_color(grid, warm, beside).r > wall_color(grid, WarmSides {}, beside).r + 0.2
+  }
+
+  for x in warm.top {
+    above = vec2(F32(x) + 0.5, -2.0)
+    expect wall_color(grid, warm, above).r > wall_color(grid, WarmSides {}, above).r + 0.2
+  }
+}
+
 test "ice draws back as it thaws" {
   drawn = sketches.drawing_of(sketches.from_text("#"))
   var exhibit = Exhibit.new(drawn)
