@@ -29,9 +29,14 @@ type Tile {
   matter: Matter = :air,
   ice: F32 = 0.0,     // how much of the cell is drawn as ice
   depth: F32 = 0.0,   // how many cells it is from the air
-  glow: F32 = 0.0,    // the light of a warm side
   fallen: F32 = 0.0,  // how many rows it has fallen, so that its texture can fall with it
+
+  // The light of the warm sides at the ends of its row, and of its column.
+  row_glow: F32 = 0.0,
+  column_glow: F32 = 0.0,
 }
+
+fn Tile.glow(self) -> F32 { max(@row_glow, @column_glow) }
 
 // An object's color, and how much the ice hides it.
 type Look { paint: Rgb, frost: F32 }
@@ -81,31 +86,42 @@ fn measure_depths(grid: Grid, edit tiles: [Tile]) {
 }
 
 fn add_glow(grid: Grid, warm: WarmSides, edit tiles: [Tile]) {
-  for y in warm.left { shine(edit tiles, y * grid.width, 1, grid.width, 9.0) }
+  var across = List.filled(tiles.size, F32(0.0)), down = List.filled(tiles.size, F32(0.0))
+  for y in warm.left { shine(edit across, grid, y * grid.width, 1, grid.width, 9.0) }
   for y in warm.right {
-    shine(edit tiles, (y + 1) * grid.width - 1, -1, grid.width, 9.0)
+    shine(edit across, grid, (y + 1) * grid.width - 1, -1, grid.width, 9.0)
   }
 
-  for x in warm.top { shine(edit tiles, x, grid.width, grid.height, 9.0) }
+  for x in warm.top { shine(edit down, grid, x, grid.width, grid.height, 9.0) }
   for x in warm.tray {
-    shine(edit tiles, tiles.size - grid.width + x, -grid.width, grid.height, 1.0)
+    shine(edit down, grid, tiles.size - grid.width + x, -grid.width, grid.height, 1.0)
+  }
+
+  for index, edit tile in tiles {
+    tile.row_glow = across[index]
+    tile.column_glow = down[index]
   }
 }
 
 // Lights the cells of a line, as far as the first solid one. It's half as bright after `reach`.
-fn shine(edit tiles: [Tile], first: Int, stride: Int, length: Size, reach: F32) {
+fn shine(edit glows: [F32], grid: Grid, first: Int, stride: Int, length: Size, reach: F32) {
   for distance in 0..length {
-    edit tile = tiles[first + distance * stride]
-    tile.glow = max(tile.glow, 1.0 / (1.0 + F32(distance) / reach))
-    if tile.matter is not :air { return }
+    cell = first + distance * stride
+    glows[cell] = max(glows[cell], 1.0 / (1.0 + F32(distance) / reach))
+    if grid.is_solid(cell) { return }
   }
 }
 
 // The last row is repeated below, so that things sit flat on the tray. Light goes on past the
-// edges.
+// edges, along its own row or column.
 fn Scene.tile(self, x: Int, y: Int) -> Tile {
   nearest = @tiles[y.clamp(0, @height - 1) * @width + x.clamp(0, @width - 1)]
-  if 0 <= x < @width and y >= 0 { nearest } else { Tile { glow: nearest.glow } }
+  match (0 <= x < @width, y >= 0) {
+    (true, true) => nearest
+    (false, true) => Tile { row_glow: nearest.row_glow }
+    (true, false) => Tile { column_glow: nearest.column_glow }
+    (false, false) => Tile {}
+  }
 }
 
 // A cell near a point: its share in the blend, and how that changes as the point moves.
@@ -166,7 +182,7 @@ fn Scene.coverage(self, matter: Matter, shape: Blend, taps: [Tap], at: Vec2) -> 
 // `at` is in cells, from the grid's top left corner.
 pub fn Scene.color_at(self, at: Vec2) -> Rgb {
   taps = @taps(at)
-  glow = blend(taps, tile => tile.glow).amount
+  glow = blend(taps, tile => tile.glow()).amount
   wall = wall_top.mix(wall_bottom, saturate(at.y / F32(@height)))
   var paint = wall.mix(warm_color, glow * 0.42)
   paint = @with_ice(paint, taps, at)

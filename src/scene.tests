@@ -60,7 +60,7 @@ fn glow_in(text: Str, warm: WarmSides) -> Text {
   scene = Scene(drawn, Exhibit.new(drawn), 3)
   marks = scene.tiles.map(tile => if tile.matter is not :air {
     "#"
-  } else if tile.glow > 0.0 {
+  } else if tile.glow() > 0.0 {
     "*"
   } else {
     "."
