@@ -7,10 +7,20 @@ SPEC.md is a short brief, so these were decided here. The owner may want them ot
   ice touches it". So an object that lies loose on top of the block isn't released yet.
 - **When has an object appeared, if ice is clear?** When air from the room first reaches one of its
   sides. A sealed bubble doesn't count. An object that comes free in a sealed hollow appears then.
+- **Should an object that's wrapped in something else count as free?** It does, since no ice touches
+  it. So a pearl in an oyster, or a coin in foam, appears and comes free at 0:00:00, even in the
+  middle of a solid block. It could instead wait until ice no longer seals it off from the room.
+- **Does an object stay free if ice falls on it afterward?** Yes. The timeline gives the first time
+  that no ice touches it, so a coin under an overhang can be called free and then lie buried for
+  hours. It could instead give the time after which no ice touches it again.
+- **Should more than seven objects get colors of their own?** They don't. Those that are given none
+  take one of seven by their place in the list, so the eighth looks like the first. The list of
+  colors could be longer, or the drawing could be made to give one.
 - **What is a connection to the tray?** A chain of cells, each of which lies on the next or has been
   stuck to one of its sides from the start. Ice carries all that's frozen to it. An object carries
-  itself and ice. Insulation carries only insulation, so a block slides down a wall of it. Corners
-  hold nothing. Balance is ignored, so pieces fall straight down and never tip.
+  itself and ice. Insulation carries only insulation, so a block slides down a wall of it, and
+  doesn't stick to it again. Corners hold nothing. Balance is ignored, so pieces fall straight down
+  and never tip.
 - **How true are the times?** They come from handbook values, and haven't been compared with a real
   block. Trust the order more than the clock.
 
@@ -22,7 +32,9 @@ SPEC.md is a short brief, so these were decided here. The owner may want them ot
 5. Ice melts only when it has taken in the extra heat that melting needs.
 6. Heat comes only from the room, the tray and the warm sides, and nothing gets warmer or colder
    than what's around it.
-7. The frames and the timeline tell the same story.
+7. The frames and the timeline tell the same story. A folder that has a timeline.txt has all of that
+   run's frames and no others, even after a power cut.
+8. The drawing is never replaced or removed.
 
 ## Other rules
 - The cross-section is a slice of a long block, so no heat comes in at its front or back.
@@ -31,16 +43,16 @@ SPEC.md is a short brief, so these were decided here. The owner may want them ot
 - Water drains as soon as its whole cell has melted, even from a sealed hollow. It never warms or
   floats anything. The basin in the frames is a gauge, and isn't to scale.
 - A fall takes no time. What was drawn in mid-air has fallen by the first frame.
-- An object that touches ice again after its release stays released.
 - Time goes in steps of 0.05 s times the square of the cell's size in millimeters, and `--until` and
   each frame stop at the last whole step. Times are printed to the second below.
 - In the same step, appearances are listed before releases, and objects in the drawing's order.
 - Temperatures are whole degrees from -200 C to 200 C, and the ice starts at 0 C or below.
 - All metal conducts as stainless steel does.
 - A drawing with no ice, or with an object that's missing or in several parts, is refused.
-- There are from 2 to 10,000 frames. timeline.txt is saved last, so a run that fails leaves none.
+- There are from 2 to 10,000 frames. timeline.txt is removed first and saved last, so a run that
+  fails while it's saving frames leaves none.
+- Runs that save to the same folder take turns, unless its disk has no locks.
 - Frames round off corners, but the middle of each cell always shows what's in it.
-- Objects that are given no color take one of seven by their place in the list, so the eighth looks
-  like the first.
-- Captions are in capitals without accents. Other alphabets show as question marks there, and long
-  names are cut short. The timeline has them as they were written.
+- Captions are in capitals without accents. Other alphabets and signs such as # and + show as
+  question marks there. Long names are cut short, and so are a lane's times from 10,000 hours on.
+  The timeline has them all in full.

@@ -69,7 +69,8 @@ with `//` is a comment, and these settings are optional:
 | `ice: -15 C` | That of the whole block at the start |
 
 Each example's timeline takes about a second. A block of 120 by 80 cells takes 13 s, and one of 200
-by 150 nearly two minutes. Saving frames melts the block a second time.
+by 150 nearly two minutes. Saving frames melts the block a second time. If it's too cold for the ice
+to melt, a run goes on until `--until`, which takes minutes for even a small block of 1 mm cells.
 
 ## What's proved, and what's tested
 
@@ -80,6 +81,7 @@ These are proved:
   that's true. The time that it notes, for a release or an appearance, is its own.
 - An object appears no later than it's released. No time is noted ahead of the clock, and one that
   has been noted never changes.
+- A run takes no step past the time that it's given, and stops sooner only if no ice is left.
 - Before each step of melting, all that's left has a connection to the tray.
 - A step takes away just the ice whose heat has reached what melting needs. Apart from that, things
   only fall, a row at a time, and a cell moves down if and only if it has no connection.
@@ -91,23 +93,26 @@ These are proved:
   sides. None leads to air, or to ice that has drained away.
 - The paths are never out of date. They're those of the block's present shape, with the warm sides
   and the settings as they were drawn.
+- No file is replaced or removed until the disk has said that it isn't the drawing.
 
-The proofs stop at the block and the times that are noted for it. They cover the calls that return,
-and they share with the code its rule for which cell holds which, and its figure for the heat of
-melting. So these are only tested:
+Apart from that last one, the proofs stop at the block and the times that are noted for it. They
+cover the calls that return, and they share with the code its rule for which cell holds which, its
+figure for the heat of melting and the length of a step. So these are only tested:
 
 | What | How |
 |-|-|
 | Which paths there are, how fast each material and surface passes heat, and the temperature that a cell's heat gives it | Against a plain version with its own figures, on generated blocks, materials and warm sides, in each shape of a melt |
 | The heat of melting, and the length of a step | Against times and amounts worked out by hand |
 | That nothing gets warmer or colder than its surroundings, and that a melt in a warm room ends | On generated blocks. The length of a step is also tried for every cell size and pair of materials |
-| Which cell holds which, when an object appears, and that a run notes only what its steps do | Against plain versions, on generated blocks |
+| Which cell holds which, when an object appears, and that a run notes only what its steps do | Against plain versions, on generated blocks, all through a melt |
 | That the frames and the timeline tell the same story | One drawing's saved frames are read back from their pixels. Their captions, lanes, ice and water are compared with the printed timeline |
-| The objects' colors and frost, and the heaters | By reading frames back, with generated warm sides for the heaters |
+| The objects' colors and frost, and the heaters and their glow | By reading colors back, with generated warm sides for the heaters and the glow |
+| That the middle of each cell is painted as what's in it | On generated blocks and scales, all through a melt |
+| That a timeline is only ever beside all of its own frames | With simulated kills, power cuts and disk faults, and with two runs at once |
 | Reading the drawing, the timeline's text, the options and the saved files | By examples, and on damaged drawings |
 
 The generated blocks have 4 by 5 cells. Scripts melt the two examples and a block of 120 by 80, and
-check that everything melts and comes free. Nothing checks the textures, the lighting or the falling
+check that everything melts and comes free. Nothing checks the textures, the shading or the falling
 drops. Overflow and indexes are checked at run time.
 
 The times haven't been compared with a real block. NOTES.md says what the model assumes.
