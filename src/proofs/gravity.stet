@@ -94,22 +94,9 @@ spec fn has_same_holds(one: Grid, other: Grid) -> Bool {
     and every holder: Int, cell: Int { holds(one, holder, cell) == holds(other, holder, cell) }
 }
 
-proof fn same_holds_chain_alike(one: Grid, other: Grid, links: Int) {
-  require has_same_holds(one, other)
-  claim every cell: Int { has_chain(one, cell, links) == has_chain(other, cell, links) }
-
-  if links > 0 { same_holds_chain_alike(one, other, links - 1) }
-}
-
 proof fn same_holds_connect_alike(one: Grid, other: Grid, cell: Int) {
   require has_same_holds(one, other)
   claim is_connected(one, cell) == is_connected(other, cell)
-
-  prove every chain: Chain {
-    has_chain(one, cell, chain.links) == has_chain(other, cell, chain.links)
-  } by {
-    same_holds_chain_alike(one, other, chain.links)
-  }
 }
 
 // A cell with no connection isn't on the tray, and nothing that's connected is right below it.
