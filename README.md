@@ -70,7 +70,7 @@ with `//` is a comment, and these settings are optional:
 
 Each example's timeline takes about a second. A block of 120 by 80 cells takes 13 s, and one of 200
 by 150 nearly two minutes. Saving frames melts the block a second time. If it's too cold for the ice
-to melt, a run goes on until `--until`, which takes minutes for even a small block of 1 mm cells.
+to melt, a run goes on until `--until`, and a week takes half a minute for 20 by 20 cells of 1 mm.
 
 ## What's proved, and what's tested
 
