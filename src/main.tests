@@ -98,6 +98,196 @@ test "at the same moment, appearances come first, in the order that the objects 
   })
 }
 
+const pearl = """
+  title: A pearl in an oyster
+  cell: 10 mm
+  O: shell Oyster
+  P: stone Pearl
+  picture:
+  #########
+  #########
+  ###OOO###
+  ###OPO###
+  ###OOO###
+  #########
+  #########
+  =========
+  """
+
+// What a run prints, which has to succeed without a message.
+fn timeline_of(drawn: Str, options: Str = "") -> Text {
+  var outcome = CommandResult {}
+  with_tool(() => {
+    write_file("drawing", drawn)
+    outcome = run_command("drawing {options}")
+  })
+
+  expect outcome.exit_code == 0 and outcome.stderr == ""
+  outcome.stdout
+}
+
+test "a pearl appears and comes free when the ice opens on its oyster" with scenarios {
+  expect timeline_of(pearl) == """
+    A pearl in an oyster
+
+       Time  Melted  What happens
+    4:26:25     66%  Oyster appears
+    4:26:25     66%  Pearl appears
+    4:26:25     66%  Pearl comes free
+    6:12:25    100%  Oyster comes free
+    6:12:25    100%  The last of the ice melts
+
+    Cells of ice: 54 at the start, 54 melted, 0 still frozen.
+
+    """
+}
+
+test "until then the pearl is hidden" with scenarios {
+  expect timeline_of(pearl, "--until 2h") == """
+    A pearl in an oyster
+
+       Time  Melted  What happens
+    2:00:00      7%  Time is up
+
+    Oyster is still hidden.
+    Pearl is still hidden.
+    Cells of ice: 54 at the start, 4 melted, 50 still frozen.
+
+    """
+}
+
+test "a coin in foam waits until the ice opens on the foam" with scenarios {
+  drawn = """
+    title: A parcel
+    cell: 10 mm
+    C: metal Coin
+    picture:
+       #######
+    >  #######
+    >  ##%%%##
+    >  ##%C%##
+    >  ##%%%##
+       #######
+       #######
+    ==========
+    """
+  expect timeline_of(drawn) == """
+    A parcel
+
+       Time  Melted  What happens
+    1:59:05     25%  Coin appears
+    1:59:05     25%  Coin comes free
+    5:00:25    100%  The last of the ice melts
+
+    Cells of ice: 40 at the start, 40 melted, 0 still frozen.
+
+    """
+}
+
+test "a marble in a hollow is hidden until the room's air gets in" with scenarios {
+  drawn = """
+    title: An igloo
+    cell: 10 mm
+    M: glass Marble
+    picture:
+    #########
+    #########
+    ###   ###
+    ### M ###
+    =========
+    """
+  expect timeline_of(drawn) == """
+    An igloo
+
+       Time  Melted  What happens
+    3:46:05     73%  Marble appears
+    4:10:20     93%  Marble comes free
+    4:24:55    100%  The last of the ice melts
+
+    Cells of ice: 30 at the start, 30 melted, 0 still frozen.
+
+    """
+}
+
+test "a coin whose foam reaches the room is free from the start" with scenarios {
+  drawn = """
+    title: Foam up to the room
+    cell: 10 mm
+    C: metal Coin
+    picture:
+    ###%###
+    ##%%%##
+    ##%C%##
+    ##%%%##
+    #######
+    =======
+    """
+  expect timeline_of(drawn) == """
+    Foam up to the room
+
+       Time  Melted  What happens
+    0:00:00      0%  Coin appears
+    0:00:00      0%  Coin comes free
+    4:09:05    100%  The last of the ice melts
+
+    Cells of ice: 25 at the start, 25 melted, 0 still frozen.
+
+    """
+}
+
+test "foam that meets only at a corner is no way to the room" with scenarios {
+  drawn = """
+    title: Foam that meets only at a corner
+    cell: 10 mm
+    C: metal Coin
+    picture:
+    #%#####
+    #%#####
+    ##%%%##
+    ##%C%##
+    ##%%%##
+    #######
+    =======
+    """
+  expect timeline_of(drawn) == """
+    Foam that meets only at a corner
+
+       Time  Melted  What happens
+    1:58:35     16%  Coin appears
+    1:58:35     16%  Coin comes free
+    5:12:25    100%  The last of the ice melts
+
+    Cells of ice: 31 at the start, 31 melted, 0 still frozen.
+
+    """
+}
+
+test "the timeline gives a coin's first release, though ice falls on it later" with scenarios {
+  drawn = """
+    title: Under a ledge
+    cell: 10 mm
+    C: metal Coin
+    picture:
+     ######
+     ######
+          #
+          # <
+      C   # <
+    =========
+    """
+  expect timeline_of(drawn) == """
+    Under a ledge
+
+       Time  Melted  What happens
+    0:00:00      0%  Coin appears
+    0:00:00      0%  Coin comes free
+    2:19:05    100%  The last of the ice melts
+
+    Cells of ice: 15 at the start, 15 melted, 0 still frozen.
+
+    """
+}
+
 fn saved_frame(number: Int) -> List<u8>? { read_file_bytes("show/{frame_name(number)}") }
 
 test "saves the timeline, and frames that are evenly spaced from the start to the end"
@@ -192,6 +382,18 @@ test "each frame's captions say what the timeline says by then" with scenarios {
     }
 
     expect statuses.size == 7  // Each object was caught hidden, seen and free.
+  })
+}
+
+test "the frames keep a pearl hidden for as long as the timeline does" with scenarios {
+  with_tool(() => {
+    write_file("pearl", pearl)
+    expect run_command("pearl --out show --frames 5").exit_code == 0
+    for number in 0..3 {
+      expect saved_picture(number).captions()[1..] == ["oyster hidden", "pearl hidden"]
+    }
+
+    expect saved_picture(3).captions()[1..] == ["oyster seen 4:26:25", "pearl free 4:26:25"]
   })
 }
 
