@@ -28,12 +28,22 @@ pub fn Fate.release(self) -> Milestone? {
 
 // `fates` has an item for each of the drawing's objects.
 pub type Exhibit { pub readonly block: Block, pub readonly fates: List<Fate> }
-  // An object that's still waiting to be released has ice against it.
-  claim every object, fate in @fates { fate is :free(..) or touches_ice(@block.grid, object) }
-  // However one came to be released, no ice touches it until more has melted and things can move.
+  // An object that's still waiting to be released has ice against it, or is sealed in.
+  claim every object, fate in @fates {
+    fate is :free(..) or touches_ice(@block.grid, object) or is_sealed_in(@block.grid, object)
+  }
+
+  // However one came to be released, neither is so until more has melted and things can move.
   claim every object, fate in @fates {
     if fate is :free(_, released) and released.melted_ice == @block.melted_ice {
-      not touches_ice(@block.grid, object)
+      not touches_ice(@block.grid, object) and not is_sealed_in(@block.grid, object)
+    }
+  }
+
+  // Nor is one sealed in when it has just appeared.
+  claim every object, fate in @fates {
+    if fate.appearance() is some(appeared) and appeared.melted_ice == @block.melted_ice {
+      not is_sealed_in(@block.grid, object)
     }
   }
 
@@ -73,6 +83,10 @@ pub fn Exhibit.new(drawing: Drawing) -> Exhibit {
     if fate is :free(..) { not touches_ice(result.block.grid, object) }
   }
 
+  claim every object, fate in result.fates {
+    fate is :hidden or not is_sealed_in(result.block.grid, object)
+  }
+
   block = Block.new(drawing)
   fates = observe(block, List.filled(drawing.objects.size, Fate.hidden))
   Exhibit { block, fates }
@@ -105,6 +119,11 @@ fn Exhibit.step(edit self) {
     }
   }
 
+  // Nothing happens to an object while it's sealed in.
+  claim every object, fate in @fates {
+    if is_sealed_in(@block.grid, object) { fate == (old @fates)[object] }
+  }
+
   if @block.step() { @fates = observe(@block, @fates) }
 }
 
@@ -133,6 +152,13 @@ fn is_in_open_air(grid: Grid, is_reached: [Bool], object: Size) -> Bool {
   }
 
   false
+}
+
+// Whether there's no way from the object to the room that avoids ice.
+spec fn is_sealed_in(grid: Grid, object: Int) -> Bool {
+  every index, cell in grid.cells {
+    if cell.matter is :object(found) and found == object { not air.has_way_out(grid, index) }
+  }
 }
 
 // Whether any cell of ice shares a side or a corner with any cell of the object.
