@@ -1,42 +1,36 @@
 # Notes
 
 ## Open questions
-SPEC.md is a short brief, so these were decided here. The owner may want them otherwise.
+SPEC.md is a short brief, so this was decided here. The owner may want it otherwise.
 
-- **Does ice at a corner touch an object?** Yes. It's the safer reading of "released only when no
-  ice touches it". So an object that lies loose on top of the block isn't released yet.
-- **When has an object appeared, if ice is clear?** When air from the room first reaches one of its
-  sides. A sealed bubble doesn't count. An object that comes free in a sealed hollow appears then.
-- **Should an object that's wrapped in something else count as free?** It does, since no ice touches
-  it. So a pearl in an oyster, or a coin in foam, appears and comes free at 0:00:00, even in the
-  middle of a solid block. It could instead wait until ice no longer seals it off from the room.
-- **Does an object stay free if ice falls on it afterward?** Yes. The timeline gives the first time
-  that no ice touches it, so a coin under an overhang can be called free and then lie buried for
-  hours. It could instead give the time after which no ice touches it again.
 - **Should more than seven objects get colors of their own?** They don't. Those that are given none
   take one of seven by their place in the list, so the eighth looks like the first. The list of
   colors could be longer, or the drawing could be made to give one.
-- **What is a connection to the tray?** A chain of cells, each of which lies on the next or has been
-  stuck to one of its sides from the start. Ice carries all that's frozen to it. An object carries
-  itself and ice. Insulation carries only insulation, so a block slides down a wall of it, and
-  doesn't stick to it again. Corners hold nothing. Balance is ignored, so pieces fall straight down
-  and never tip.
-- **How true are the times?** They come from handbook values, and haven't been compared with a real
-  block. Trust the order more than the clock.
 
 ## Rules that must always hold
 1. Every cell of the original ice is counted as either still frozen or melted.
-2. An object is released only when no ice touches it, and never before it has appeared.
-3. A piece with no connection to the tray falls before melting continues.
-4. Nothing that has a connection falls, and a fall loses nothing and breaks nothing.
-5. Ice melts only when it has taken in the extra heat that melting needs.
-6. Heat comes only from the room, the tray and the warm sides, and nothing gets warmer or colder
+2. An object is released only when no ice touches it, and never before it has appeared. It's
+   released as soon as no ice touches it and it isn't sealed in.
+3. An object never appears or comes free while ice seals it in.
+4. A piece with no connection to the tray falls before melting continues.
+5. Nothing that has a connection falls, and a fall loses nothing and breaks nothing.
+6. Ice melts only when it has taken in the extra heat that melting needs.
+7. Heat comes only from the room, the tray and the warm sides, and nothing gets warmer or colder
    than what's around it.
-7. The frames and the timeline tell the same story. A folder that has a timeline.txt has all of that
+8. The frames and the timeline tell the same story. A folder that has a timeline.txt has all of that
    run's frames and no others, even after a power cut.
-8. The drawing is never replaced or removed.
+9. The drawing is never replaced or removed.
 
 ## Other rules
+- Ice at a corner touches an object. One that lies loose on top of the block isn't released yet.
+- The timeline gives an object's first release, even if ice falls on it later. So a coin under an
+  overhang can be called free and then lie buried for hours.
+- A connection to the tray is a chain of cells, each of which lies on the next or has been stuck to
+  one of its sides from the start. Ice carries all that's frozen to it. An object carries itself and
+  ice. Insulation carries only insulation, so a block slides down a wall of it, and doesn't stick to
+  it again. Corners hold nothing. Balance is ignored, so pieces fall straight down and never tip.
+- The times come from handbook values, and aren't calibrated against a real block. Trust the order
+  more than the clock.
 - The cross-section is a slice of a long block, so no heat comes in at its front or back.
 - Air stores no heat. Each surface trades heat with the first thing that's straight in front of it,
   and a little with the room if the room's air can get into the gap.

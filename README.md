@@ -72,13 +72,27 @@ Each example's timeline takes about a second. A block of 120 by 80 cells takes 1
 by 150 nearly two minutes. Saving frames melts the block a second time. If it's too cold for the ice
 to melt, a run goes on until `--until`, and a week takes half a minute for 20 by 20 cells of 1 mm.
 
+## When an object appears and comes free
+
+- An object is *sealed in* while there's no way from it to the room that avoids ice. A way goes from
+  cell to cell by their sides, never by a corner, through air, insulation and objects. The room is
+  above the picture and on both sides of it. The tray is no way out.
+- It *comes free* at the first moment when no ice touches it, even at a corner, and it isn't sealed
+  in. Both must be true at once, after everything has fallen.
+- It *appears* when the room's air first reaches one of its sides, or when it comes free, whichever
+  is first. Until then it's hidden, in the timeline and in the frames.
+
+A drawing can't say whether a wrapping could be opened. So a pearl can come free before its oyster
+does, and a coin in foam is free at 0:00:00 if the foam reaches the room from the start.
+
 ## What's proved, and what's tested
 
 These are proved:
 
 - Every cell of the original ice is counted as either still frozen or melted.
-- A step releases an object only when no ice touches it, even at a corner, and does so as soon as
-  that's true. The time that it notes, for a release or an appearance, is its own.
+- No object appears or is released while ice seals it in, at the start or in any step.
+- An object is released only when no ice touches it, even at a corner, and as soon as that's true
+  and it isn't sealed in. The time that a step notes, for a release or an appearance, is its own.
 - An object appears no later than it's released. No time is noted ahead of the clock, and one that
   has been noted never changes.
 - A run takes no step past the time that it's given, and stops sooner only if no ice is left.
@@ -104,15 +118,15 @@ figure for the heat of melting and the length of a step. So these are only teste
 | Which paths there are, how fast each material and surface passes heat, and the temperature that a cell's heat gives it | Against a plain version with its own figures, on generated blocks, materials and warm sides, in each shape of a melt |
 | The heat of melting, and the length of a step | Against times and amounts worked out by hand |
 | That nothing gets warmer or colder than its surroundings, and that a melt in a warm room ends | On generated blocks. The length of a step is also tried for every cell size and pair of materials |
-| Which cell holds which, when an object appears, and that a run notes only what its steps do | Against plain versions, on generated blocks, all through a melt |
-| That the frames and the timeline tell the same story | One drawing's saved frames are read back from their pixels. Their captions, lanes, ice and water are compared with the printed timeline |
+| Which cell holds which, when the room's air reaches an object, and that a run notes only what its steps do | Against plain versions, on generated blocks, all through a melt |
+| That the frames and the timeline tell the same story | One drawing's saved frames are read back from their pixels. Their captions, lanes, ice and water are compared with the printed timeline. So are the captions of a pearl in an oyster |
 | The objects' colors and frost, and the heaters and their glow | By reading colors back, with generated warm sides for the heaters and the glow |
 | That the middle of each cell is painted as what's in it | On generated blocks and scales, all through a melt |
 | That a timeline is only ever beside all of its own frames | With simulated kills, power cuts and disk faults, and with two runs at once |
 | Reading the drawing, the timeline's text, the options and the saved files | By examples, and on damaged drawings |
 
-The generated blocks have 4 by 5 cells. Scripts melt the two examples and a block of 120 by 80, and
-check that everything melts and comes free. Nothing checks the textures, the shading or the falling
-drops. Overflow and indexes are checked at run time.
+The generated blocks have 4 by 5 cells, or 7 by 6 around a wrapped object. Scripts melt the two
+examples and a block of 120 by 80, and check that everything melts and comes free. Nothing checks
+the textures, the shading or the falling drops. Overflow and indexes are checked at run time.
 
 The times haven't been compared with a real block. NOTES.md says what the model assumes.

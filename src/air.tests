@@ -1,8 +1,8 @@
 import ./sketches
 
-fn is_center_reached(text: Str) -> Bool {
+fn is_center_reached(text: Str, barrier: Barrier = :any_solid) -> Bool {
   grid = sketches.from_text(text)
-  find_reached(grid)[grid.cells.size / 2]
+  find_reached(grid, barrier)[grid.cells.size / 2]
 }
 
 test "the room's air follows a winding crack to an object" {
@@ -17,5 +17,17 @@ test "it doesn't pass through a corner, insulation or the tray" {
 }
 
 test "it reaches all that's at the top or a side of the drawing" {
-  expect find_reached(sketches.from_text("###/###")) == [true, true, true, true, false, true]
+  expect find_reached(sketches.from_text("###/###"), :any_solid)
+    == [true, true, true, true, false, true]
+}
+
+test "a way to the room goes through air, insulation and objects, to the top or either side" {
+  expect is_center_reached("#%###/#B.##/##A##/#####/#####", :ice)
+  expect is_center_reached("#####/#####/B%A##/#####/#####", :ice)
+  expect is_center_reached("#####/#####/##A##/##.%B/#####", :ice)
+}
+
+test "it doesn't go by a corner, or out through the tray" {
+  expect not is_center_reached("#%###/#%###/##A##/#####/#####", :ice)
+  expect not is_center_reached("#####/#####/##A##/##%##/#...#", :ice)
 }

@@ -128,12 +128,15 @@ fn Exhibit.step(edit self) {
 }
 
 fn observe(block: Block, fates: [Fate]) -> List<Fate> {
-  is_reached = air.find_reached(block.grid)
+  open_to_air = air.find_reached(block.grid, :any_solid)
+  unsealed = air.find_reached(block.grid, :ice)
   now = milestone_of(block)
   List.filled_by(fates.size, object => {
     if fates[object] is :free(..) { return fates[object] }
-    is_bare = is_in_open_air(block.grid, is_reached, object)
-    fates[object].next(now, is_bare, is_held: is_touched(block.grid, object))
+    is_bare = is_any_part_reached(block.grid, object, open_to_air)
+    is_held =
+      is_touched(block.grid, object) or not is_any_part_reached(block.grid, object, unsealed)
+    fates[object].next(now, is_bare, is_held)
   })
 }
 
@@ -146,7 +149,7 @@ fn Fate.next(self, now: Milestone, is_bare: Bool, is_held: Bool) -> Fate {
   }
 }
 
-fn is_in_open_air(grid: Grid, is_reached: [Bool], object: Size) -> Bool {
+fn is_any_part_reached(grid: Grid, object: Size, is_reached: [Bool]) -> Bool {
   for index, cell in grid.cells {
     if cell.matter == :object(object) and is_reached[index] { return true }
   }

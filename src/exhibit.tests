@@ -25,6 +25,10 @@ test "a sealed bubble doesn't show an object, and nor does a hollow in which no 
   expect exhibit_of("#####/#...#/#.A.#").fates[0] == :hidden
 }
 
+test "an object that ice falls around is sealed in, though it was drawn in the open" {
+  expect exhibit_of("#####/#...#/#...#/...../..A..").fates[0] == :hidden
+}
+
 test "an object that falls onto ice isn't released on the way" {
   expect exhibit_of("A/././#").fates[0] == :showing(start)
 }

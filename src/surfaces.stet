@@ -66,7 +66,8 @@ pub fn find_paths(
 ) -> Paths {
   claim has_no_stray_path(result, grid, conditions)
 
-  var survey = Survey { grid, substances, conditions, is_reached: air.find_reached(grid) }
+  is_reached = air.find_reached(grid, :any_solid)
+  var survey = Survey { grid, substances, conditions, is_reached }
   for y in 0..grid.height {
     survey.follow(Line {
       first: y * grid.width,
