@@ -397,6 +397,73 @@ test "the frames keep a pearl hidden for as long as the timeline does" with scen
   })
 }
 
+const finds = """
+  title: Finds #1 to #9
+  cell: 10 mm
+  A: stone Fossil #1
+  B: stone Fossil #2
+  C: metal $1 coin
+  D: shell Shell + pearl
+  E: metal £2 coin
+  F: glass "Gem"
+  G: bone Tooth; old
+  H: wood Star *
+  I: plastic Tag [A]
+  picture:
+  ###################
+  #A#B#C#D#E#F#G#H#I#
+  ###################
+  ===================
+  """
+
+test "names with signs in them are shown as they're written" with scenarios {
+  with_tool(() => {
+    write_file("finds", finds)
+    expect run_command("finds --out show --frames 4") == CommandResult {
+      stdout: """
+        Finds #1 to #9
+
+           Time  Melted  What happens
+        1:56:40     10%  Tag [A] appears
+        1:58:00     12%  Fossil #1 appears
+        2:16:40     22%  Star * appears
+        2:18:00     25%  Fossil #2 appears
+        2:21:30     31%  Tooth; old appears
+        2:22:35     35%  $1 coin appears
+        2:23:00     39%  "Gem" appears
+        2:23:30     47%  Shell + pearl appears
+        2:56:15     60%  Fossil #1 comes free
+        2:59:45     66%  £2 coin appears
+        3:10:50     87%  Tag [A] comes free
+        3:14:45     89%  Fossil #2 comes free
+        3:20:35     91%  $1 coin comes free
+        3:22:15     93%  Shell + pearl comes free
+        3:23:00     95%  £2 coin comes free
+        3:25:40     97%  "Gem" comes free
+        3:27:15    100%  Tooth; old comes free
+        3:27:15    100%  Star * comes free
+        3:27:15    100%  The last of the ice melts
+
+        Cells of ice: 48 at the start, 48 melted, 0 still frozen.
+
+        """,
+    }
+
+    expect saved_picture(0).captions() == [
+      "finds #1 to #9 0% melted 0:00:00",
+      "fossil #1 hidden",
+      "fossil #2 hidden",
+      "$1 coin hidden",
+      "shell + pearl hidden",
+      "£2 coin hidden",
+      "\"gem\" hidden",
+      "tooth; old hidden",
+      "star * hidden",
+      "tag [a] hidden",
+    ]
+  })
+}
+
 // A track is 280 pixels long here. It's slate while its object is hidden, then the object's color
 // up to a white mark, and dark where nothing has happened.
 test "each lane changes color at its object's times in the timeline" with scenarios {

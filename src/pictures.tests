@@ -43,8 +43,12 @@ fn Picture.dots_at(self, x: Int, y: Int) -> Int {
   dots
 }
 
+// Every printable ASCII sign, and three more. The question mark is last, so that any sign that's
+// drawn like it is read as one.
+pub const signs = "!\"#$%&'()*+,-./:;<=>@[\\]^_`\{|}~£€°?"
+
 fn learn_letters() -> Map<Int, Char> {
-  Map.of("abcdefghijklmnopqrstuvwxyz0123456789:%.".char_list(), letter => {
+  Map.of("abcdefghijklmnopqrstuvwxyz0123456789{signs}".char_list(), letter => {
     area = Area { x: 0, y: 0, width: font.advance, height: font.height }
     var canvas = Canvas(area.width, area.height, shading.black)
     font.draw(edit canvas, "{letter}", area, shading.white)
@@ -57,7 +61,8 @@ fn Picture.words_at(self, y: Int) -> Text {
   letters = learn_letters()
   var text = "", x = 0
   while x + font.advance <= @width {
-    if letters.get(@dots_at(x, y)) is some(letter) {
+    // A lane's white mark is like a |, but taller.
+    if letters.get(@dots_at(x, y)) is some(letter) and not @has_ink(x + 4, y - 1) {
       text.push_char(letter)
       x += font.advance
     } else {
@@ -69,13 +74,13 @@ fn Picture.words_at(self, y: Int) -> Text {
   text.words().list().join(" ")
 }
 
-// The top of each line of text. They all start at the left margin, with a letter of full height.
+// The top of each line of text. They all start at the left margin, with a letter that reaches the
+// top.
 fn Picture.line_tops(self) -> List<Int> {
-  var tops = List<Int>(), was_inked = false
+  var tops = List<Int>()
   for y in 0..@height {
-    is_inked = List.filled_by(10, x => 24 + x).any(x => @has_ink(x, y))
-    if is_inked and not was_inked { tops.push(y) }
-    was_inked = is_inked
+    if tops.last() is some(top) and y < top + font.height { continue }
+    if List.filled_by(10, x => 24 + x).any(x => @has_ink(x, y)) { tops.push(y) }
   }
 
   tops
