@@ -156,3 +156,24 @@ test "a long title or name is cut short, and leaves room for the times and the t
   ]
   expect picture.tracks()[0].size == 196
 }
+
+// The heading and the first lane of a drawing whose title and object are both called `name`.
+fn captions_for(name: Str) -> List<Text> {
+  drawn = drawing.parse("title: {name}\nA: stone {name}\npicture:\n#.A\n===")
+  picture_of(drawn, Exhibit.new(drawn)).captions()
+}
+
+test "every printable ASCII character, and £, € and °, is shown as itself, in the title and a lane" {
+  ascii = List.filled_by(94, index => Char(u8(33 + index)))
+  for symbols in (ascii + ['£', '€', '°']).chunks(14) {
+    name = "A{symbols.map(symbol => "{symbol}").join("")}"
+    shown = name.lower_ascii()
+    expect captions_for(name) == ["{shown} 0% melted 0:00:00", "{shown} free 0:00:00"]
+  }
+}
+
+test "curly quotes and long dashes are shown as the plain ones" {
+  expect captions_for("A\u{2018}\u{2019}\u{201a}\u{201b}") == captions_for("A''''")
+  expect captions_for("A\u{201c}\u{201d}\u{201e}\u{201f}") == captions_for("A\"\"\"\"")
+  expect captions_for("A\u{2012}\u{2013}\u{2014}\u{2015}") == captions_for("A----")
+}
