@@ -47,6 +47,7 @@ SPEC.md is a short brief, so this was decided here. The owner may want it otherw
   fails while it's saving frames leaves none.
 - Runs that save to the same folder take turns, unless its disk has no locks.
 - Frames round off corners, but the middle of each cell always shows what's in it.
-- Captions are in capitals without accents. Other alphabets and signs such as # and + show as
-  question marks there. Long names are cut short, and so are a lane's times from 10,000 hours on.
-  The timeline has them all in full.
+- Captions are in capitals without accents. Every printable ASCII sign, and £, € and °, is shown as
+  itself, and curly quotes and long dashes as the plain ones. Other signs and alphabets show as
+  question marks. Long names are cut short, and so are a lane's times from 10,000 hours on. The
+  timeline has them all in full.

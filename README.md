@@ -120,6 +120,7 @@ figure for the heat of melting and the length of a step. So these are only teste
 | That nothing gets warmer or colder than its surroundings, and that a melt in a warm room ends | On generated blocks. The length of a step is also tried for every cell size and pair of materials |
 | Which cell holds which, when the room's air reaches an object, and that a run notes only what its steps do | Against plain versions, on generated blocks, all through a melt |
 | That the frames and the timeline tell the same story | One drawing's saved frames are read back from their pixels. Their captions, lanes, ice and water are compared with the printed timeline. So are the captions of a pearl in an oyster |
+| That signs are shown as themselves | Each is read back from a title and a lane |
 | The objects' colors and frost, and the heaters and their glow | By reading colors back, with generated warm sides for the heaters and the glow |
 | That the middle of each cell is painted as what's in it | On generated blocks and scales, all through a melt |
 | That a timeline is only ever beside all of its own frames | With simulated kills, power cuts and disk faults, and with two runs at once |

@@ -1,5 +1,5 @@
-// A small font of capitals, for the frames' captions. Accents are left off, and a character that it
-// doesn't have is drawn as a question mark.
+// A small font of capitals and signs, for the frames' captions. Accents are left off, and a
+// character that it doesn't have is drawn as a question mark.
 import shading { Rgb }
 import text_search
 import ./canvas { Area, Canvas }
@@ -11,58 +11,89 @@ pub const height = 7 * dot
 
 // Seven rows of five dots, from the top down.
 table glyph(symbol: Char) -> Str {
-  'a'         => ".###. #...# #...# ##### #...# #...# #...#"
-  'b'         => "####. #...# #...# ####. #...# #...# ####."
-  'c'         => ".###. #...# #.... #.... #.... #...# .###."
-  'd'         => "####. #...# #...# #...# #...# #...# ####."
-  'e'         => "##### #.... #.... ####. #.... #.... #####"
-  'f'         => "##### #.... #.... ####. #.... #.... #...."
-  'g'         => ".###. #...# #.... #.### #...# #...# .###."
-  'h'         => "#...# #...# #...# ##### #...# #...# #...#"
-  'i'         => ".###. ..#.. ..#.. ..#.. ..#.. ..#.. .###."
-  'j'         => "....# ....# ....# ....# #...# #...# .###."
-  'k'         => "#...# #..#. #.#.. ##... #.#.. #..#. #...#"
-  'l'         => "#.... #.... #.... #.... #.... #.... #####"
-  'm'         => "#...# ##.## #.#.# #.#.# #...# #...# #...#"
-  'n'         => "#...# ##..# ##..# #.#.# #..## #..## #...#"
-  'o'         => ".###. #...# #...# #...# #...# #...# .###."
-  'p'         => "####. #...# #...# ####. #.... #.... #...."
-  'q'         => ".###. #...# #...# #...# #.#.# #..#. .##.#"
-  'r'         => "####. #...# #...# ####. #.#.. #..#. #...#"
-  's'         => ".#### #.... #.... .###. ....# ....# ####."
-  't'         => "##### ..#.. ..#.. ..#.. ..#.. ..#.. ..#.."
-  'u'         => "#...# #...# #...# #...# #...# #...# .###."
-  'v'         => "#...# #...# #...# #...# .#.#. .#.#. ..#.."
-  'w'         => "#...# #...# #...# #.#.# #.#.# ##.## #...#"
-  'x'         => "#...# #...# .#.#. ..#.. .#.#. #...# #...#"
-  'y'         => "#...# #...# .#.#. ..#.. ..#.. ..#.. ..#.."
-  'z'         => "##### ....# ...#. ..#.. .#... #.... #####"
-  '0'         => ".###. #...# #..## #.#.# ##..# #...# .###."
-  '1'         => "..#.. .##.. ..#.. ..#.. ..#.. ..#.. .###."
-  '2'         => ".###. #...# ....# ...#. ..#.. .#... #####"
-  '3'         => "####. ....# ....# .###. ....# ....# ####."
-  '4'         => "...#. ..##. .#.#. #..#. ##### ...#. ...#."
-  '5'         => "##### #.... ####. ....# ....# #...# .###."
-  '6'         => ".###. #.... #.... ####. #...# #...# .###."
-  '7'         => "##### ....# ...#. ..#.. ..#.. ..#.. ..#.."
-  '8'         => ".###. #...# #...# .###. #...# #...# .###."
-  '9'         => ".###. #...# #...# .#### ....# ....# .###."
-  ' '         => "..... ..... ..... ..... ..... ..... ....."
-  '.'         => "..... ..... ..... ..... ..... ..... ..#.."
-  ','         => "..... ..... ..... ..... ..... ..#.. .#..."
-  ':'         => "..... ..... ..#.. ..... ..... ..#.. ....."
-  '-'         => "..... ..... ..... .###. ..... ..... ....."
-  '\'' or '’' => "..#.. ..#.. ..... ..... ..... ..... ....."
-  '!'         => "..#.. ..#.. ..#.. ..#.. ..#.. ..... ..#.."
-  '%'         => "##... ##..# ...#. ..#.. .#... #..## ...##"
-  '('         => "...#. ..#.. .#... .#... .#... ..#.. ...#."
-  ')'         => ".#... ..#.. ...#. ...#. ...#. ..#.. .#..."
-  '/'         => "....# ....# ...#. ..#.. .#... #.... #...."
-  '&'         => ".##.. #..#. #.#.. .#... #.#.# #..#. .##.#"
-  else        => ".###. #...# ....# ...#. ..#.. ..... ..#.."
+  'a'  => ".###. #...# #...# ##### #...# #...# #...#"
+  'b'  => "####. #...# #...# ####. #...# #...# ####."
+  'c'  => ".###. #...# #.... #.... #.... #...# .###."
+  'd'  => "####. #...# #...# #...# #...# #...# ####."
+  'e'  => "##### #.... #.... ####. #.... #.... #####"
+  'f'  => "##### #.... #.... ####. #.... #.... #...."
+  'g'  => ".###. #...# #.... #.### #...# #...# .###."
+  'h'  => "#...# #...# #...# ##### #...# #...# #...#"
+  'i'  => ".###. ..#.. ..#.. ..#.. ..#.. ..#.. .###."
+  'j'  => "....# ....# ....# ....# #...# #...# .###."
+  'k'  => "#...# #..#. #.#.. ##... #.#.. #..#. #...#"
+  'l'  => "#.... #.... #.... #.... #.... #.... #####"
+  'm'  => "#...# ##.## #.#.# #.#.# #...# #...# #...#"
+  'n'  => "#...# ##..# ##..# #.#.# #..## #..## #...#"
+  'o'  => ".###. #...# #...# #...# #...# #...# .###."
+  'p'  => "####. #...# #...# ####. #.... #.... #...."
+  'q'  => ".###. #...# #...# #...# #.#.# #..#. .##.#"
+  'r'  => "####. #...# #...# ####. #.#.. #..#. #...#"
+  's'  => ".#### #.... #.... .###. ....# ....# ####."
+  't'  => "##### ..#.. ..#.. ..#.. ..#.. ..#.. ..#.."
+  'u'  => "#...# #...# #...# #...# #...# #...# .###."
+  'v'  => "#...# #...# #...# #...# .#.#. .#.#. ..#.."
+  'w'  => "#...# #...# #...# #.#.# #.#.# ##.## #...#"
+  'x'  => "#...# #...# .#.#. ..#.. .#.#. #...# #...#"
+  'y'  => "#...# #...# .#.#. ..#.. ..#.. ..#.. ..#.."
+  'z'  => "##### ....# ...#. ..#.. .#... #.... #####"
+  '0'  => ".###. #...# #..## #.#.# ##..# #...# .###."
+  '1'  => "..#.. .##.. ..#.. ..#.. ..#.. ..#.. .###."
+  '2'  => ".###. #...# ....# ...#. ..#.. .#... #####"
+  '3'  => "####. ....# ....# .###. ....# ....# ####."
+  '4'  => "...#. ..##. .#.#. #..#. ##### ...#. ...#."
+  '5'  => "##### #.... ####. ....# ....# #...# .###."
+  '6'  => ".###. #.... #.... ####. #...# #...# .###."
+  '7'  => "##### ....# ...#. ..#.. ..#.. ..#.. ..#.."
+  '8'  => ".###. #...# #...# .###. #...# #...# .###."
+  '9'  => ".###. #...# #...# .#### ....# ....# .###."
+  ' '  => "..... ..... ..... ..... ..... ..... ....."
+  '.'  => "..... ..... ..... ..... ..... ..... ..#.."
+  ','  => "..... ..... ..... ..... ..... ..#.. .#..."
+  ':'  => "..... ..... ..#.. ..... ..... ..#.. ....."
+  '-'  => "..... ..... ..... .###. ..... ..... ....."
+  '\'' => "..#.. ..#.. ..... ..... ..... ..... ....."
+  '!'  => "..#.. ..#.. ..#.. ..#.. ..#.. ..... ..#.."
+  '%'  => "##... ##..# ...#. ..#.. .#... #..## ...##"
+  '('  => "...#. ..#.. .#... .#... .#... ..#.. ...#."
+  ')'  => ".#... ..#.. ...#. ...#. ...#. ..#.. .#..."
+  '/'  => "....# ....# ...#. ..#.. .#... #.... #...."
+  '&'  => ".##.. #..#. #.#.. .#... #.#.# #..#. .##.#"
+  '"'  => ".#.#. .#.#. ..... ..... ..... ..... ....."
+  '#'  => ".#.#. .#.#. ##### .#.#. ##### .#.#. .#.#."
+  '$'  => "..#.. .#### #.#.. .###. ..#.# ####. ..#.."
+  '*'  => "..... ..#.. #.#.# .###. #.#.# ..#.. ....."
+  '+'  => "..... ..#.. ..#.. ##### ..#.. ..#.. ....."
+  ';'  => "..... ..... ..#.. ..... ..... ..#.. .#..."
+  '<'  => "...#. ..#.. .#... #.... .#... ..#.. ...#."
+  '='  => "..... ..... ##### ..... ##### ..... ....."
+  '>'  => ".#... ..#.. ...#. ....# ...#. ..#.. .#..."
+  '@'  => ".###. #...# #.### #.#.# #.### #.... .###."
+  '['  => ".###. .#... .#... .#... .#... .#... .###."
+  '\\' => "#.... #.... .#... ..#.. ...#. ....# ....#"
+  ']'  => ".###. ...#. ...#. ...#. ...#. ...#. .###."
+  '^'  => "..#.. .#.#. #...# ..... ..... ..... ....."
+  '_'  => "..... ..... ..... ..... ..... ..... #####"
+  '`'  => ".#... ..#.. ..... ..... ..... ..... ....."
+  '{'  => "...## ..#.. ..#.. .#... ..#.. ..#.. ...##"
+  '|'  => "..#.. ..#.. ..#.. ..#.. ..#.. ..#.. ..#.."
+  '}'  => "##... ..#.. ..#.. ...#. ..#.. ..#.. ##..."
+  '~'  => "..... ..... .#... #.#.# ...#. ..... ....."
+  '£'  => "..##. .#..# .#... ####. .#... .#... #####"
+  '€'  => "..### .#... ####. .#... ####. .#... ..###"
+  '°'  => ".##.. #..#. #..#. .##.. ..... ..... ....."
+  else => ".###. #...# ....# ...#. ..#.. ..... ..#.."
 }
 
-fn symbols(text: Str) -> List<Char> { text_search.fold(text).char_list() }
+// `fold` makes the other curly quotes and long dashes plain.
+table plain(symbol: Char) -> Char {
+  '\u{201a}' or '\u{201b}' => '\''
+  '\u{201f}'               => '"'
+  '\u{2015}'               => '-'
+  else                     => symbol
+}
+
+fn symbols(text: Str) -> List<Char> { text_search.fold(text).char_list().map(plain) }
 
 pub fn width(text: Str) -> Int { symbols(text).size * advance }
 

@@ -19,10 +19,9 @@ test "case and accents are dropped, and long text is cut short" {
   expect drawn("Starfish") == drawn("Sta..") and drawn("Stars") != drawn("Sta..")
 }
 
-// The tests that read frames learn their letters from this font, so they'd miss a swap in it.
-test "the digits look like digits" {
+fn rows_of(text: Str) -> List<Text> {
   var rows: List<Text> = List.filled(7, "")
-  for symbol in "0123456789%".chars {
+  for symbol in text.chars {
     pixels = drawn("{symbol}").last_items(3 * 5 * advance * height).chunks(3).map(pixel => pixel[0])
     for y, edit row in rows {
       for x in 0..6 {
@@ -31,7 +30,12 @@ test "the digits look like digits" {
     }
   }
 
-  expect rows.map(row => row.trim_end()) == [
+  rows.map(row => copy row.trim_end())
+}
+
+// The tests that read frames learn their letters from this font, so they'd miss a swap in it.
+test "the digits look like digits" {
+  expect rows_of("0123456789%") == [
     " ###    #    ###  ####     #  #####  ###  #####  ###   ###  ##",
     "#   #  ##   #   #     #   ##  #     #         # #   # #   # ##  #",
     "#  ##   #       #     #  # #  ####  #        #  #   # #   #    #",
@@ -39,5 +43,26 @@ test "the digits look like digits" {
     "##  #   #     #       # #####     # #   #   #   #   #     #  #",
     "#   #   #    #        #    #  #   # #   #   #   #   #     # #  ##",
     " ###   ###  ##### ####     #   ###   ###    #    ###   ###     ##",
+  ]
+}
+
+test "the signs look like themselves" {
+  expect rows_of("\"#$*+;<=>@[\\]") == [
+    " # #   # #    #                        #         #     ###   ###  #      ###",
+    " # #   # #   ####   #     #           #           #   #   #  #    #        #",
+    "      ##### # #   # # #   #     #    #    #####    #  # ###  #     #       #",
+    "       # #   ###   ###  #####       #               # # # #  #      #      #",
+    "      #####   # # # # #   #          #    #####    #  # ###  #       #     #",
+    "       # #  ####    #     #     #     #           #   #      #        #    #",
+    "       # #    #                #       #         #     ###   ###      #  ###",
+  ]
+  expect rows_of("^_`\{|}~£€°") == [
+    "  #          #       ##   #   ##            ##    ###  ##",
+    " # #          #     #     #     #          #  #  #    #  #",
+    "#   #               #     #     #    #     #    ####  #  #",
+    "                   #      #      #  # # # ####   #     ##",
+    "                    #     #     #      #   #    ####",
+    "                    #     #     #          #     #",
+    "      #####          ##   #   ##          #####   ###",
   ]
 }
