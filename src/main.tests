@@ -464,6 +464,17 @@ test "names with signs in them are shown as they're written" with scenarios {
   })
 }
 
+test "the eighth find's lane doesn't have the first one's color" with scenarios {
+  with_tool(() => {
+    write_file("finds", finds)
+    expect run_command("finds --out show --frames 4").exit_code == 0
+
+    // At three quarters of the melt, both have appeared and neither is free.
+    colors = saved_picture(3).tracks().map(track => track[track.size * 3 / 4])
+    expect colors[0] == 0xe3b040 and colors[7] != colors[0]
+  })
+}
+
 // A track is 280 pixels long here. It's slate while its object is hidden, then the object's color
 // up to a white mark, and dark where nothing has happened.
 test "each lane changes color at its object's times in the timeline" with scenarios {
