@@ -1,3 +1,4 @@
+import colors
 import ./drawing { Conditions }
 import ./frame
 import ./sketches
@@ -129,8 +130,51 @@ test "ice draws back as it thaws" {
   expect 0.7 < Scene(drawn, exhibit, 3).tiles[0].ice < 0.9
 }
 
-test "the first seven objects that are given no color all get different ones" {
+// A drawing with so many objects, none of which is given a color.
+fn uncolored(count: Size) -> Drawing {
   var drawn = sketches.drawing_of(sketches.from_text("#"))
-  drawn.objects = List.filled(7, drawn.objects[0])
-  expect Set.of(List.filled_by(7, object => "{object_color(drawn, object)}")).size == 7
+  drawn.objects = List.filled(count, drawn.objects[0])
+  drawn
+}
+
+fn oklab(paint: Rgb) -> (F64, F64, F64) {
+  levels =
+    [paint.r, paint.g, paint.b].map(level => u8((level * 255.0 + 0.5).to_int_clamped(0, 255)))
+  colors.rgb(levels[0], levels[1], levels[2]).to_oklab()
+}
+
+// How different two colors look, as their distance in Oklab. About 0.02 can just be noticed.
+fn difference(one: Rgb, other: Rgb) -> F64 {
+  (a, b) = (oklab(one), oklab(other))
+  ((a.0 - b.0).powi(2) + (a.1 - b.1).powi(2) + (a.2 - b.2).powi(2)).sqrt()
+}
+
+test "each of the first twelve colors is easy to tell from the others, the ice and the foam" {
+  drawn = uncolored(12)
+  place = each(0..12)
+  earlier = List.filled_by(place, object => object_color(drawn, object))
+  for other in earlier + [ice_color, foam_color] {
+    expect difference(object_color(drawn, place), other) >= 0.1
+  }
+}
+
+test "the first seven colors are as they've always been, and the thirteenth starts again" {
+  drawn = uncolored(24)
+  for place, hex in [0xe3b040, 0xf0705a, 0x58c98b, 0xb98af0, 0xeadcbc, 0x4f7df0, 0xc7d94a] {
+    expect object_color(drawn, place) == color(u32(hex))
+  }
+
+  for place in 0..12 {
+    expect object_color(drawn, place + 12) == object_color(drawn, place)
+  }
+}
+
+test "a color that's given wins, and the other objects keep theirs" {
+  var drawn = uncolored(13)
+  given = each(0..13)
+  drawn.objects[given].color = 0x123456
+  for place in 0..13 {
+    expected = if place == given { color(0x123456) } else { object_color(uncolored(13), place) }
+    expect object_color(drawn, place) == expected
+  }
 }
