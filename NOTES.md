@@ -1,11 +1,7 @@
 # Notes
 
 ## Open questions
-SPEC.md is a short brief, so this was decided here. The owner may want it otherwise.
-
-- **Should more than seven objects get colors of their own?** They don't. Those that are given none
-  take one of seven by their place in the list, so the eighth looks like the first. The list of
-  colors could be longer, or the drawing could be made to give one.
+None.
 
 ## Rules that must always hold
 1. Every cell of the original ice is counted as either still frozen or melted.

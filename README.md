@@ -68,6 +68,9 @@ with `//` is a comment, and these settings are optional:
 | `warm: 40 C` | That of the warm sides |
 | `ice: -15 C` | That of the whole block at the start |
 
+An object that's given no color takes one by its place in the list. Each of the first twelve places
+has its own, and then they repeat, so the thirteenth looks like the first.
+
 Each example's timeline takes about a second. A block of 120 by 80 cells takes 13 s, and one of 200
 by 150 nearly two minutes. Saving frames melts the block a second time. If it's too cold for the ice
 to melt, a run goes on until `--until`, and a week takes half a minute for 20 by 20 cells of 1 mm.
@@ -122,6 +125,7 @@ figure for the heat of melting and the length of a step. So these are only teste
 | That the frames and the timeline tell the same story | One drawing's saved frames are read back from their pixels. Their captions, lanes, ice and water are compared with the printed timeline. So are the captions of a pearl in an oyster |
 | That signs are shown as themselves | Each is read back from a title and a lane |
 | The objects' colors and frost, and the heaters and their glow | By reading colors back, with generated warm sides for the heaters and the glow |
+| That the twelve colors are easy to tell apart | By measuring each against the others, the ice and the foam, for normal color vision |
 | That the middle of each cell is painted as what's in it | On generated blocks and scales, all through a melt |
 | That a timeline is only ever beside all of its own frames | With simulated kills, power cuts and disk faults, and with two runs at once |
 | Reading the drawing, the timeline's text, the options and the saved files | By examples, and on damaged drawings |

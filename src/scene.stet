@@ -12,7 +12,12 @@ const wall_bottom = color(0x1c3354)
 const ice_color = color(0x7fc4e8)
 const frost_color = color(0xdff3fc)
 const foam_color = color(0xd98fa3)
-const palette: [u32] = [0xe3b040, 0xf0705a, 0x58c98b, 0xb98af0, 0xeadcbc, 0x4f7df0, 0xc7d94a]
+
+// For objects that are given no color, by their place in the list.
+const palette: [u32] = [
+  0xe3b040, 0xf0705a, 0x58c98b, 0xb98af0, 0xeadcbc, 0x4f7df0, 0xc7d94a, 0xe61fc0, 0x2f9410,
+  0xc4162f, 0x7a22e0, 0x94601f,
+]
 
 // A shape's outline is where the blend of its cells reaches this. It's low enough to keep a lone
 // cell.
