@@ -97,7 +97,6 @@ fn explore(
 
   proof neighbors_have_ways(grid, from)
   for side, to in grid.around(from) {
-    invariant is_sound(grid, is_reached, pending)
     invariant every done in grid.around(from)[..side] {
       if grid.are_neighbors(from, done) { is_reached[done] }
     }

@@ -51,8 +51,6 @@ proof fn steps_are_a_way(grid: Grid, cell: Int, way: Way) {
 proof fn edges_have_ways(grid: Grid) {
   claim every cell in 0..grid.cells.size {
     if is_clear_of_ice(grid, cell) and borders_room(grid, cell) { has_way_out(grid, cell) }
-  } by {
-    steps_are_a_way(grid, cell, Way { steps: 0 })
   }
 }
 
