@@ -19,8 +19,8 @@ None.
 
 ## Other rules
 - Ice at a corner touches an object. One that lies loose on top of the block isn't released yet.
-- The timeline gives an object's first release, even if ice falls on it later. So a coin under an
-  overhang can be called free and then lie buried for hours.
+- The timeline gives an object's first release, even if ice falls on it or seals it in again later.
+  So a coin under an overhang can be called free and then lie buried for hours.
 - A connection to the tray is a chain of cells, each of which lies on the next or has been stuck to
   one of its sides from the start. Ice carries all that's frozen to it. An object carries itself and
   ice. Insulation carries only insulation, so a block slides down a wall of it, and doesn't stick to
