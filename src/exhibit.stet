@@ -128,14 +128,18 @@ fn Exhibit.step(edit self) {
 }
 
 fn observe(block: Block, fates: [Fate]) -> List<Fate> {
+  is_loose = List.filled_by(fates.size, object => {
+    fates[object] is not :free(..) and not is_touched(block.grid, object)
+  })
+
+  // Only a loose object needs the second search, and there seldom is one.
   open_to_air = air.find_reached(block.grid, :any_solid)
-  unsealed = air.find_reached(block.grid, :ice)
+  unsealed: List<Bool> = if is_loose.has(true) { air.find_reached(block.grid, :ice) } else { [] }
   now = milestone_of(block)
   List.filled_by(fates.size, object => {
     if fates[object] is :free(..) { return fates[object] }
     is_bare = is_any_part_reached(block.grid, object, open_to_air)
-    is_held =
-      is_touched(block.grid, object) or not is_any_part_reached(block.grid, object, unsealed)
+    is_held = not (is_loose[object] and is_any_part_reached(block.grid, object, unsealed))
     fates[object].next(now, is_bare, is_held)
   })
 }
