@@ -1,14 +1,17 @@
 # Notes
 
 ## Open questions
-None.
+- Should an opening or a night that's shorter than a step be listed? The clock at a step's start
+  rules the whole step, so one that begins and ends inside a step changes nothing, and has no rows.
+  It takes large cells and odd hours, as `cell: 100 mm` with `open: 0:00 to 23:59`.
 
 ## Rules that must always hold
 1. Every cell of the original ice is counted as either still frozen or melted.
 2. An object is released only when no ice touches it, and never before it has appeared. It's
    released as soon as no ice touches it and it isn't sealed in.
 3. An object never appears or comes free while ice seals it in.
-4. A piece with no connection to the tray falls before melting continues.
+4. A piece with no connection to the tray falls before melting continues. So does whatever a pickup
+   leaves unsupported.
 5. Nothing that has a connection falls, and a fall loses nothing and breaks nothing.
 6. Ice melts only when it has taken in the extra heat that melting needs.
 7. Heat comes only from the room, the tray and the warm sides, and nothing gets warmer or colder
@@ -16,6 +19,9 @@ None.
 8. The frames and the timeline tell the same story. A folder that has a timeline.txt has all of that
    run's frames and no others, even after a power cut.
 9. The drawing is never replaced or removed.
+10. A find is picked up only while we're open, when it has come free and no ice touches it. Nothing
+    else leaves the scene but melted ice.
+11. No warm side gives heat while we're closed.
 
 ## Other rules
 - Ice at a corner touches an object. One that lies loose on top of the block isn't released yet.
@@ -35,15 +41,24 @@ None.
 - A fall takes no time. What was drawn in mid-air has fallen by the first frame.
 - Time goes in steps of 0.05 s times the square of the cell's size in millimeters, and `--until` and
   each frame stop at the last whole step. Times are printed to the second below.
-- In the same step, appearances are listed before releases, and objects in the drawing's order.
+- At one moment the timeline lists doors, appearances, releases, pickups and the ending, each kind
+  in the drawing's order. That's so even where a pickup is what let another find appear.
+- What happens at the end of a step goes by the clock at that end. So a find that comes free just as
+  the doors close is marked "(closed)", and waits for the morning. The run's last moment is like any
+  other: the doors can change then, and finds can be picked up.
+- A find that's wrapped in foam can come free and never be picked up, since the foam stays.
+- If `start` and `night` are both given without `open`, the earlier line is the one that's reported.
 - Temperatures are whole degrees from -200 C to 200 C, and the ice starts at 0 C or below.
 - All metal conducts as stainless steel does.
 - A drawing with no ice, or with an object that's missing or in several parts, is refused.
 - There are from 2 to 10,000 frames. timeline.txt is removed first and saved last, so a run that
   fails while it's saving frames leaves none.
 - Runs that save to the same folder take turns, unless its disk has no locks.
+- Every frame's lanes show the closed stretches of the whole run, even those still to come. They
+  begin and end where the timeline's doors do, to a pixel, so a very short one may not show.
+- Once a find has appeared, its lane has a square of its color beside its name.
 - Frames round off corners, but the middle of each cell always shows what's in it.
 - Captions are in capitals without accents. Every printable ASCII sign, and £, € and °, is shown as
   itself, and curly quotes and long dashes as the plain ones. Other signs and alphabets show as
-  question marks. Long names are cut short, and so are a lane's times from 10,000 hours on. The
-  timeline has them all in full.
+  question marks. Long names are cut short, and so are a lane's elapsed times from 10,000 hours on.
+  The timeline has them all in full.
