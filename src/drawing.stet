@@ -2,6 +2,7 @@
 import graph
 import unicode
 import ./grid { Grid, Matter }
+import ./hours { Hours, TimeOfDay }
 import ./substance { Material }
 
 // These ranges keep the sums of heat within 64 bits.
@@ -31,6 +32,7 @@ pub data Drawing {
   objects: List<Object>,
   grid: Grid,
   warm_sides: WarmSides,
+  hours: Hours? = none,
 }
 
 // Lines count from 1.
@@ -39,6 +41,9 @@ pub data Mistake { line: Int, message: Text }
 type Header {
   title: Text = "What the ice lets go",
   conditions: Conditions = Conditions {},
+  open: (TimeOfDay, TimeOfDay)? = none,
+  start: TimeOfDay? = none,
+  night: Celsius? = none,
   objects: List<Object> = [],
   line_of_key: Map<Text, Int> = Map(),
 }
@@ -54,6 +59,7 @@ pub fn parse(text: Str) -> Drawing {
     if not is_ignored(line) { header.read(index + 1, line) }
   }
 
+  hours = header.hours()
   below = lines[heading + 1..]
   first_line = heading + 2
   height = below.find_where(line => line.contains("=") or line.contains("^"))
@@ -84,6 +90,7 @@ pub fn parse(text: Str) -> Drawing {
     objects: header.objects,
     grid,
     warm_sides,
+    hours,
   }
 }
 
@@ -106,8 +113,51 @@ fn Header.read(edit self, line: Int, text: Str) {
     "room" => @conditions.room = read_number(line, value, "C", -200, 200)
     "warm" => @conditions.warm = read_number(line, value, "C", -200, 200)
     "ice" => @conditions.ice = read_number(line, value, "C", -200, 0)
+    "open" => @open = read_open(line, value)
+    "start" => @start = read_time(line, value)
+    "night" => @night = read_number(line, value, "C", -200, 200)
     else => @objects.push(read_object(line, key, value))
   }
+}
+
+// Settings come in any order, so this waits until they've all been read.
+fn Header.hours(self) -> Hours? {
+  if @open is some((opens, closes)) {
+    return Hours { opens, closes, start: @start else opens, night: @night else @conditions.room }
+  }
+
+  for key, line in @line_of_key {
+    if key is "start" | "night" {
+      fail Mistake { line, message: "{key} needs opening hours, as in \"open: 10:00 to 17:00\"" }
+    }
+  }
+
+  none
+}
+
+fn read_open(line: Int, text: Str) -> (TimeOfDay, TimeOfDay) {
+  [from, "to", to] = text.words().list()
+    else fail Mistake { line, message: "expected two times, as in 10:00 to 17:00" }
+
+  (opens, closes) = (read_time(line, from), read_time(line, to))
+  if closes <= opens {
+    fail Mistake { line, message: "the second time has to be later than the first" }
+  }
+
+  (opens, closes)
+}
+
+fn read_time(line: Int, text: Str) -> TimeOfDay {
+  if text.cut(':') is (before, some(after)) and before.size <= 2 and after.size == 2 {
+    if before.parse_digits(10) is some(hour)
+        and hour < 24
+        and after.parse_digits(10) is some(minute)
+        and minute < 60 {
+      return Int(hour) * 60 + Int(minute)
+    }
+  }
+
+  fail Mistake { line, message: "expected a time from 0:00 to 23:59" }
 }
 
 fn read_number(line: Int, text: Str, unit: Str, low: Int, high: Int) -> Int {
@@ -134,7 +184,7 @@ fn read_name(line: Int, text: Str) -> Text {
 fn read_object(line: Int, key: Str, value: Str) -> Object {
   [mark] = key.char_list() else fail Mistake {
     line,
-    message: "expected title, cell, room, warm, ice or an object's letter",
+    message: "expected title, cell, room, warm, ice, open, start, night or an object's letter",
   }
 
   if mark == 'v' or not (unicode.is_letter(mark) or mark.is_digit()) {

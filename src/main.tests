@@ -654,6 +654,20 @@ test "each kind of failure has its own exit code" with scenarios {
   })
 }
 
+test "a night with no hours, or hours that end before they begin, is a mistake on its line"
+    with scenarios {
+  (drawn, line) = each(
+    ("cell: 10 mm\nnight: 4 C\npicture:\n###\n===\n", 2),
+    ("cell: 10 mm\nstart: 9:00\nopen: 17:00 to 10:00\npicture:\n###\n===\n", 3),
+  )
+  with_tool(() => {
+    write_file("bad.txt", drawn)
+    outcome = run_command("bad.txt")
+    expect outcome.exit_code == 1 and outcome.stdout == ""
+    expect outcome.stderr.starts_with("thaw: bad.txt:{line}: ")
+  })
+}
+
 test "a reader that goes away ends the tool with 141" with scenarios {
   with_tool(() => {
     process = start_command("pair")

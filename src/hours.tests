@@ -1,0 +1,17 @@
+const ten_to_five = Hours { opens: 600, closes: 1020, start: 510, night: 5 }
+
+test "we're open from the first time, up to but not including the second, on every day" {
+  midnight = 24h * each(0, 1, 2, 10_000) - (8h + 30m)
+  expect not is_open_at(ten_to_five, midnight + 10h - 50ms)
+  expect is_open_at(ten_to_five, midnight + 10h)
+  expect is_open_at(ten_to_five, midnight + 17h - 50ms)
+  expect not is_open_at(ten_to_five, midnight + 17h)
+  expect not is_open_at(ten_to_five, midnight + 24h)
+}
+
+test "the longest hours still close for the day's last minute" {
+  hours = Hours { opens: 0, closes: 1439, start: 1438, night: 5 }
+  expect [0m, 1m, 2m].map(elapsed => is_open_at(hours, elapsed)) == [true, false, true]
+}
+
+test "with no hours, we never close" (minutes: u32) { expect is_open_at(none, 1m * Int(minutes)) }
