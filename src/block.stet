@@ -1,8 +1,9 @@
 // The block as it melts, a step of time at a time.
-import ./drawing { Conditions, Drawing, WarmSides }
+import ./drawing { Celsius, Conditions, Drawing, WarmSides }
 import ./gravity
 import ./grid { Cell, Grid }
 import ./heat { Paths }
+import ./hours { Hours, is_open_at }
 import ./substance { Substance }
 import ./surfaces
 
@@ -11,6 +12,8 @@ pub type Block {
   pub readonly elapsed: Duration,
   pub readonly original_ice: Size,
   pub readonly melted_ice: Size,
+  pub readonly is_open: Bool,
+  pub readonly hours: Hours?,
   conditions: Conditions,
   warm_sides: WarmSides,
   paths: Paths,
@@ -24,10 +27,40 @@ pub type Block {
   claim @grid.cells.count(cell => cell.matter is :ice) + @melted_ice == @original_ice
   // Whenever a step begins, all that's left has a connection to the tray.
   claim gravity.is_at_rest(@grid)
-  // Heat flows by the block's present shape, with all of its warm sides.
-  claim @paths == surfaces.find_paths(@grid, @substances, @conditions, @warm_sides)
-  // It comes in only from the room, the tray and the warm sides.
-  claim surfaces.has_no_stray_path(@paths, @grid, @conditions)
+  // The clock at a step's start says whether the whole step is open or closed.
+  claim @is_open == is_open_at(@hours, @elapsed)
+  // While we're open, heat flows by the block's present shape, with all of its warm sides. It comes
+  // in only from the room, the tray and the warm sides.
+  claim if @is_open {
+    @paths == surfaces.find_paths(@grid, @substances, @conditions, @warm_sides)
+      and surfaces.has_no_stray_path(@paths, @grid, @conditions)
+  }
+
+  // While we're closed, it flows as if none were drawn, and all around the block is the night.
+  claim if not @is_open and @hours is some(day) {
+    @paths == surfaces.find_paths(@grid, @substances, all_at(day.night, @conditions), WarmSides {})
+      and surfaces.has_no_stray_path(@paths, @grid, all_at(day.night, @conditions))
+      and every source in @paths.sources { source.temperature == day.night * heat.degree }
+  }
+
+fn all_at(celsius: Celsius, conditions: Conditions) -> Conditions {
+  Conditions { ..conditions, room: celsius, warm: celsius }
+}
+
+fn find_paths(
+  grid: Grid,
+  substances: [Substance],
+  conditions: Conditions,
+  warm_sides: WarmSides,
+  hours: Hours?,
+  is_open: Bool,
+) -> Paths {
+  if not is_open and hours is some(day) {
+    return surfaces.find_paths(grid, substances, all_at(day.night, conditions), WarmSides {})
+  }
+
+  surfaces.find_paths(grid, substances, conditions, warm_sides)
+}
 
 // Anything that was drawn in mid-air has fallen before the clock starts.
 pub fn Block.new(drawing: Drawing) -> Block {
@@ -35,6 +68,7 @@ pub fn Block.new(drawing: Drawing) -> Block {
   claim result.melted_ice == 0 and result.elapsed == 0s
   claim gravity.has_fallen(gravity.with_partings(drawing.grid), result.grid)
   claim result.conditions == drawing.conditions and identical(result.warm_sides, drawing.warm_sides)
+  claim result.hours == drawing.hours
 
   substances = drawing.grid.cells.map(cell => match cell.matter {
     :ice | :air => substance.ice  // No path leads to air, so its substance is never used.
@@ -44,13 +78,18 @@ pub fn Block.new(drawing: Drawing) -> Block {
 
   var grid = drawing.grid
   gravity.settle(edit grid)
+  is_open = is_open_at(drawing.hours, 0s)
   Block {
     elapsed: 0s,
     original_ice: grid.cells.count(cell => cell.matter is :ice),
     melted_ice: 0,
+    is_open,
+    hours: drawing.hours,
     conditions: drawing.conditions,
     warm_sides: drawing.warm_sides,
-    paths: surfaces.find_paths(grid, substances, drawing.conditions, drawing.warm_sides),
+    paths: find_paths(
+      grid, substances, drawing.conditions, drawing.warm_sides, drawing.hours, is_open,
+    ),
     heats: substances.map(each => heat.heat_at(each, drawing.conditions.ice)),
     temperatures: List.filled(substances.size, drawing.conditions.ice * heat.degree),
     substances,
@@ -73,8 +112,8 @@ pub fn Block.thaw_of(self, cell: Cell) -> F64 {
   F64(max(@heats[cell.origin], 0)) / F64(heat.melting_heat)
 }
 
-// Spreads heat, drains what has melted and drops what that leaves unsupported. Returns whether the
-// block's shape changed.
+// Spreads heat, drains what has melted and drops what that leaves unsupported. Then it opens or
+// closes the doors, if it's time to. Returns whether the block's shape changed.
 pub fn Block.step(edit self) -> Bool {
   claim @original_ice == old @original_ice
   claim @melted_ice == old @melted_ice + (old @grid).cells.count(cell => has_melted(cell, @heats))
@@ -93,7 +132,7 @@ pub fn Block.step(edit self) -> Bool {
 
   // The surroundings stay as they were drawn, and so does what each cell is made of.
   claim @conditions == old @conditions and identical(@warm_sides, old @warm_sides)
-  claim @substances == old @substances
+  claim @hours == old @hours and @substances == old @substances
 
   // No part of an object or of the insulation is ever lost or doubled.
   claim every cell in (old @grid).cells {
@@ -105,12 +144,19 @@ pub fn Block.step(edit self) -> Bool {
 
   @elapsed += @step_length()
   heat.flow(edit @heats, @temperatures, @paths)
-  if not take_temperatures(@grid, @substances, @heats, edit @temperatures) { return false }
+  any_melted = take_temperatures(@grid, @substances, @heats, edit @temperatures)
+  if any_melted {
+    @melted_ice += drain(edit @grid, @heats)
+    gravity.settle(edit @grid)
+  }
 
-  @melted_ice += drain(edit @grid, @heats)
-  gravity.settle(edit @grid)
-  @paths = surfaces.find_paths(@grid, @substances, @conditions, @warm_sides)
-  true
+  is_open = is_open_at(@hours, @elapsed)
+  if any_melted or is_open != @is_open {
+    @is_open = is_open
+    @paths = find_paths(@grid, @substances, @conditions, @warm_sides, @hours, is_open)
+  }
+
+  any_melted
 }
 
 spec fn has_melted(cell: Cell, heats: [Int]) -> Bool {

@@ -112,10 +112,20 @@ fn Setup.drawing(self, conditions: Conditions) -> Drawing {
   drawn
 }
 
+// A night is like a day in a room at the night's temperature, with no warm side drawn.
+fn as_it_is_at(elapsed: Duration, take drawn: Drawing) -> Drawing {
+  if not sketches.is_open(drawn, elapsed) and drawn.hours?.night is some(night) {
+    drawn.conditions.room = night
+    drawn.warm_sides = WarmSides {}
+  }
+
+  drawn
+}
+
 // Takes a step, and returns whether the block's shape changed.
 fn step_beside_plain_version(edit block: Block, drawn: Drawing) -> Bool {
   before = block.heats
-  gains = plain_heat.gains(drawn, block.grid, before)
+  gains = plain_heat.gains(as_it_is_at(block.elapsed, drawn), block.grid, before)
   has_changed = block.step()
   for origin, gain in gains {
     expect (F64(block.heats[origin] - before[origin]) - gain.heat).abs() <= gain.rounding
@@ -195,4 +205,53 @@ test "a cell is ice until the step in which it has taken in the heat of melting"
   }
 
   expect before < 334_000 * 917 * 1_000_000 <= block.heats[0]
+}
+
+// A step is 500 s, so these go on for more than a day.
+test "every step of a day and a night heats as the plain version says" (
+  setup: Setup,
+  hours: Hours,
+) {
+  var drawn = setup.drawing(Conditions { cell_size: 100 })
+  drawn.hours = hours
+  var block = Block.new(drawn)
+  for _ in 0..180 { _ = step_beside_plain_version(edit block, drawn) }
+}
+
+fn heated_cube(hours: Hours) -> Block {
+  var drawn = sketches.drawing_of(sketches.from_text("#"), Conditions { cell_size: 100, ice: 0 })
+  first = Set.of([0])
+  drawn.warm_sides = WarmSides { left: first, right: first, top: first, tray: first }
+  drawn.hours = hours
+  Block.new(drawn)
+}
+
+test "the step that's under way at closing is heated in full, and then the ice keeps its heat" {
+  var block = heated_cube(Hours { opens: 600, closes: 610, start: 600, night: 0 })
+  _ = block.step()
+  gain = block.heats[0]
+  expect gain > 0 and block.is_open
+
+  // The second step runs from 10:08:20 to 10:16:40, and the first of the next day from 10:01:40.
+  while block.elapsed < 24h {
+    _ = block.step()
+    expect block.heats[0] == 2 * gain
+  }
+
+  expect block.is_open and block.elapsed == 24h + 100s
+  _ = block.step()
+  expect block.heats[0] == 3 * gain
+}
+
+test "an opening that begins and ends inside a step gives no heat" {
+  var block = heated_cube(Hours { opens: 601, closes: 608, start: 600, night: 0 })
+  _ = block.step()
+  _ = block.step()
+  expect not block.is_open and block.heats[0] == 0
+}
+
+test "a cold night freezes ice that had begun to thaw, and takes it no lower than the night" {
+  var block = heated_cube(Hours { opens: 600, closes: 610, start: 600, night: -30 })
+  while block.elapsed < 23h { _ = block.step() }
+  expect -30 * heat.degree <= block.temperatures[0] < -29 * heat.degree
 }

@@ -59,3 +59,11 @@ pub fn Heaters.warm_sides(self) -> WarmSides {
 fn lit(is_on: [Bool]) -> Set<Int> {
   Set.of(List.filled_by(is_on.size, at => Int(at)).filter(at => is_on[at]))
 }
+
+// A plain version of the clock. It takes away whole days until it has the time of day.
+pub fn is_open(drawn: Drawing, elapsed: Duration) -> Bool {
+  hours = drawn.hours else return true
+  var time = 1m * hours.start + elapsed
+  while time >= 24h { time -= 24h }
+  1m * hours.opens <= time < 1m * hours.closes
+}
