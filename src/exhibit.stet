@@ -27,7 +27,11 @@ pub fn Fate.release(self) -> Milestone? {
 }
 
 // `fates` has an item for each of the drawing's objects.
-pub type Exhibit { pub readonly block: Block, pub readonly fates: List<Fate> }
+pub type Exhibit {
+  pub readonly block: Block,
+  pub readonly fates: List<Fate>,
+  pub readonly door_changes: List<Milestone> = [],
+}
   // An object that's still waiting to be released has ice against it, or is sealed in.
   claim every object, fate in @fates {
     fate is :free(..) or touches_ice(@block.grid, object) or is_sealed_in(@block.grid, object)
@@ -124,7 +128,17 @@ fn Exhibit.step(edit self) {
     if is_sealed_in(@block.grid, object) { fate == (old @fates)[object] }
   }
 
+  // Each change of the doors is noted when it takes effect.
+  claim @door_changes
+    == if @block.is_open == old @block.is_open {
+      old @door_changes
+    } else {
+      old @door_changes + [milestone_of(@block)]
+    }
+
+  was_open = @block.is_open
   if @block.step() { @fates = observe(@block, @fates) }
+  if @block.is_open != was_open { @door_changes.push(milestone_of(@block)) }
 }
 
 fn observe(block: Block, fates: [Fate]) -> List<Fate> {

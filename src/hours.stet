@@ -21,3 +21,10 @@ pub fn is_open_at(hours: Hours?, elapsed: Duration) -> Bool {
   day = hours else return true
   day.opens <= day.minutes_at(elapsed) % minutes_in_day < day.closes
 }
+
+// As in "Day 1 09:05", rounded down.
+pub fn Hours.day_and_clock(self, elapsed: Duration) -> Text {
+  minutes = @minutes_at(elapsed)
+  clock = "{(minutes / 60 % 24).zero_pad(2)}:{(minutes % 60).zero_pad(2)}"
+  "Day {minutes / minutes_in_day + 1} {clock}"
+}

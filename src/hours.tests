@@ -15,3 +15,11 @@ test "the longest hours still close for the day's last minute" {
 }
 
 test "with no hours, we never close" (minutes: u32) { expect is_open_at(none, 1m * Int(minutes)) }
+
+test "the clock is rounded down, and days change at midnight" {
+  expect ten_to_five.day_and_clock(0s) == "Day 1 08:30"
+  expect ten_to_five.day_and_clock(36m - 50ms) == "Day 1 09:05"
+  expect ten_to_five.day_and_clock(15h + 30m - 50ms) == "Day 1 23:59"
+  expect ten_to_five.day_and_clock(15h + 30m) == "Day 2 00:00"
+  expect ten_to_five.day_and_clock(2400h) == "Day 101 08:30"
+}

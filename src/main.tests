@@ -288,6 +288,68 @@ test "the timeline gives a coin's first release, though ice falls on it later" w
     """
 }
 
+test "with hours, the timeline has the clock and the doors, and says what visitors miss"
+    with scenarios {
+  drawn = """
+    title: A short day
+    cell: 10 mm
+    open: 10:00 to 14:00
+    C: metal #e3b040 Coin
+    S: shell Cockle
+    picture:
+        %%%%%%
+       ##########
+    >  ##CC######
+    >  ##CC##SS##
+    >  ######SS##
+       ##########
+    ===========^^===
+    """
+  expect timeline_of(drawn) == """
+    A short day
+
+       Time        Clock  Melted  What happens
+    1:59:40  Day 1 11:59     21%  Cockle appears
+    2:06:10  Day 1 12:06     28%  Coin appears
+    3:49:40  Day 1 13:49     78%  Coin comes free
+    4:00:00  Day 1 14:00     83%  The doors close
+    5:09:20  Day 1 15:09    100%  Cockle comes free (closed)
+    5:09:20  Day 1 15:09    100%  The last of the ice melts
+
+    Seen by visitors: appearances 2 of 2, releases 1 of 2.
+    Cells of ice: 42 at the start, 42 melted, 0 still frozen.
+
+    """
+}
+
+// The pebble comes free after exactly 43 minutes.
+test "what happens as the doors close is listed after them, and isn't seen" with scenarios {
+  drawn = "cell: 10 mm\nroom: 16 C\nopen: 10:00 to 10:43\nP: stone Pebble\npicture:\n#P\n=="
+  expect timeline_of(drawn).lines()[3..] == [
+    "0:00:00  Day 1 10:00      0%  Pebble appears",
+    "0:43:00  Day 1 10:43    100%  The doors close",
+    "0:43:00  Day 1 10:43    100%  Pebble comes free (closed)",
+    "0:43:00  Day 1 10:43    100%  The last of the ice melts",
+    "",
+    "Seen by visitors: appearances 1 of 1, releases 0 of 1.",
+    "Cells of ice: 1 at the start, 1 melted, 0 still frozen.",
+  ]
+}
+
+test "every day has its rows, and the clocks stay lined up from the tenth" with scenarios {
+  drawn = "cell: 60 mm\nroom: -5 C\nopen: 10:00 to 17:00\npicture:\n#\n="
+  lines = timeline_of(drawn, "--until 216h").lines()
+  expect lines.count(line => line.ends_with("The doors close")) == 9
+  expect lines.count(line => line.ends_with("The doors open")) == 9
+  expect lines.last_items(6)[..5] == [
+    "199:00:00   Day 9 17:00      0%  The doors close",
+    "216:00:00  Day 10 10:00      0%  The doors open",
+    "216:00:00  Day 10 10:00      0%  Time is up",
+    "",
+    "Seen by visitors: appearances 0 of 0, releases 0 of 0.",
+  ]
+}
+
 fn saved_frame(number: Int) -> List<u8>? { read_file_bytes("show/{frame_name(number)}") }
 
 test "saves the timeline, and frames that are evenly spaced from the start to the end"

@@ -2,6 +2,7 @@
 import unicode
 import ./drawing { Drawing }
 import ./exhibit { Exhibit, Milestone }
+import ./hours { Hours, is_open_at }
 
 type Event { milestone: Milestone, text: Text }
 
@@ -17,13 +18,7 @@ pub fn percent(melted: Size, original: Size) -> Text { "{melted * 100 / original
 // `exhibit` has been run to its end.
 pub fn report(drawing: Drawing, exhibit: Exhibit) -> Text {
   block = exhibit.block
-  var rows: List<List<Text>> = [["Time", "Melted", "What happens"]]
-  for event in events(drawing, exhibit) {
-    melted = percent(event.milestone.melted_ice, block.original_ice)
-    rows.push([clock(event.milestone.time), melted, event.text])
-  }
-
-  var text = "{drawing.title}\n\n{unicode.format_table(rows, [:right, :right])}\n"
+  var text = "{drawing.title}\n\n{table_of_events(drawing, exhibit)}\n"
   for index, fate in exhibit.fates {
     name = drawing.objects[index].name
     match fate {
@@ -33,22 +28,56 @@ pub fn report(drawing: Drawing, exhibit: Exhibit) -> Text {
     }
   }
 
+  if drawing.hours is some(hours) {
+    appearances = share_seen(hours, exhibit.fates.filter_map(fate => fate.appearance()))
+    releases = share_seen(hours, exhibit.fates.filter_map(fate => fate.release()))
+    text.add("Seen by visitors: appearances {appearances}, releases {releases}.\n")
+  }
+
   text.add("Cells of ice: {block.original_ice} at the start, ")
   text.add("{block.melted_ice} melted, {block.frozen_ice()} still frozen.\n")
   text
 }
 
-// At the same moment, appearances come before releases, and objects keep the drawing's order.
+fn share_seen(hours: Hours, milestones: [Milestone]) -> Text {
+  "{milestones.count(milestone => is_open_at(hours, milestone.time))} of {milestones.size}"
+}
+
+fn table_of_events(drawing: Drawing, exhibit: Exhibit) -> Text {
+  var rows: List<List<Text>> = [["Time", "Melted", "What happens"]]
+  if drawing.hours is not none { rows[0].insert(1, "Clock") }
+  for event in events(drawing, exhibit) {
+    Milestone { time, melted_ice } = event.milestone
+    var row: List<Text> = [clock(time), percent(melted_ice, exhibit.block.original_ice), event.text]
+    if drawing.hours is some(hours) { row.insert(1, hours.day_and_clock(time)) }
+    rows.push(row)
+  }
+
+  // All but the last column are aligned on the right.
+  unicode.format_table(rows, List.filled(rows[0].size - 1, :right))
+}
+
+// At the same moment, the kinds come in the order that they're joined in here, and objects keep the
+// drawing's order.
 fn events(drawing: Drawing, exhibit: Exhibit) -> List<Event> {
+  doors = exhibit.door_changes.map(milestone => Event {
+    milestone,
+    text: if is_open_at(drawing.hours, milestone.time) {
+      "The doors open"
+    } else {
+      "The doors close"
+    },
+  })
+
   var appearances = List<Event>(), releases = List<Event>()
   for index, fate in exhibit.fates {
     name = drawing.objects[index].name
     if fate.appearance() is some(milestone) {
-      appearances.push(Event { milestone, text: "{name} appears" })
+      appearances.push(sight(drawing, milestone, "{name} appears"))
     }
 
     if fate.release() is some(milestone) {
-      releases.push(Event { milestone, text: "{name} comes free" })
+      releases.push(sight(drawing, milestone, "{name} comes free"))
     }
   }
 
@@ -58,7 +87,13 @@ fn events(drawing: Drawing, exhibit: Exhibit) -> List<Event> {
     text: if block.has_ice() { "Time is up" } else { "The last of the ice melts" },
   }
 
-  (appearances + releases + [ending]).sorted_by(event => event.milestone.time)
+  (doors + appearances + releases + [ending]).sorted_by(event => event.milestone.time)
+}
+
+// An event that visitors come to see, and miss if we're closed.
+fn sight(drawing: Drawing, milestone: Milestone, what: Str) -> Event {
+  note = if is_open_at(drawing.hours, milestone.time) { "" } else { " (closed)" }
+  Event { milestone, text: "{what}{note}" }
 }
 
 expect clock(0s) == "0:00:00" and clock(26h + 5m + 9900ms) == "26:05:09"
