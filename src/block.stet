@@ -1,7 +1,7 @@
 // The block as it melts, a step of time at a time.
 import ./drawing { Celsius, Conditions, Drawing, WarmSides }
 import ./gravity
-import ./grid { Cell, Grid }
+import ./grid { Cell, Grid, Matter }
 import ./heat { Paths }
 import ./hours { Hours, is_open_at }
 import ./substance { Substance }
@@ -142,6 +142,12 @@ pub fn Block.step(edit self) -> Bool {
     }
   }
 
+  claim every matter: Matter {
+    if matter is :insulation | :object(_) {
+      @grid.amount_of(matter) == (old @grid).amount_of(matter)
+    }
+  }
+
   @elapsed += @step_length()
   heat.flow(edit @heats, @temperatures, @paths)
   any_melted = take_temperatures(@grid, @substances, @heats, edit @temperatures)
@@ -157,6 +163,47 @@ pub fn Block.step(edit self) -> Bool {
   }
 
   any_melted
+}
+
+// Takes objects away, with their heat, and drops what they held up. `is_chosen` has an item for
+// each object.
+pub fn Block.remove(edit self, is_chosen: [Bool]) {
+  // Just those are taken away, and then the rest can only fall.
+  claim gravity.has_fallen(gravity.with_partings(without(old @grid, is_chosen)), @grid)
+  claim every matter: Matter {
+    if matter is not :air {
+      @grid.amount_of(matter)
+        == if is_among(matter, is_chosen) { 0 } else { (old @grid).amount_of(matter) }
+    }
+  }
+
+  // It takes no time, melts nothing and warms nothing.
+  claim @elapsed == old @elapsed and @is_open == old @is_open
+  claim @melted_ice == old @melted_ice and @original_ice == old @original_ice
+  claim @heats == old @heats and @temperatures == old @temperatures
+  claim @conditions == old @conditions and identical(@warm_sides, old @warm_sides)
+  claim @hours == old @hours and @substances == old @substances
+
+  for edit cell in @grid.cells {
+    if cell.matter is :object(object) and is_chosen[object] { cell.matter = :air }
+  }
+
+  gravity.settle(edit @grid)
+  @paths = find_paths(@grid, @substances, @conditions, @warm_sides, @hours, @is_open)
+}
+
+spec fn is_among(matter: Matter, is_chosen: [Bool]) -> Bool {
+  matter is :object(object) and is_chosen.get(object) == true
+}
+
+spec fn without(grid: Grid, is_chosen: [Bool]) -> Grid {
+  cells = grid.cells.map(cell => if is_among(cell.matter, is_chosen) {
+    Cell { ..cell, matter: :air }
+  } else {
+    cell
+  })
+
+  Grid { ..grid, cells }
 }
 
 spec fn has_melted(cell: Cell, heats: [Int]) -> Bool {

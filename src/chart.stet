@@ -47,6 +47,7 @@ fn status(fate: Fate) -> Text {
     :hidden => "hidden"
     :showing(appeared) => "seen {timeline.clock(appeared.time).pad_start(8)}"
     :free(_, released) => "free {timeline.clock(released.time).pad_start(8)}"
+    :taken(_, _, picked_up) => "taken {timeline.clock(picked_up.time).pad_start(8)}"
   }
 }
 
@@ -67,7 +68,7 @@ fn draw_lane(edit canvas: Canvas, lane: Lane, fate: Fate, now: Duration, paint: 
   canvas.fill(lane.track, track_color)
   canvas.fill(lane.between(0s, appeared), hidden_color)
   canvas.fill(lane.between(appeared, released), paint)
-  if fate is :free(..) {
+  if fate.release() is not none {
     mark = Area { x: lane.x_at(released) - 1, y: lane.track.y - 3, width: 3, height: 16 }
     canvas.fill(mark, white)
   }

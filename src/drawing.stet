@@ -33,6 +33,7 @@ pub data Drawing {
   grid: Grid,
   warm_sides: WarmSides,
   hours: Hours? = none,
+  collects: Bool = false,  // whether staff pick finds up
 }
 
 // Lines count from 1.
@@ -44,6 +45,7 @@ type Header {
   open: (TimeOfDay, TimeOfDay)? = none,
   start: TimeOfDay? = none,
   night: Celsius? = none,
+  collects: Bool = false,
   objects: List<Object> = [],
   line_of_key: Map<Text, Int> = Map(),
 }
@@ -91,6 +93,7 @@ pub fn parse(text: Str) -> Drawing {
     grid,
     warm_sides,
     hours,
+    collects: header.collects,
   }
 }
 
@@ -116,6 +119,7 @@ fn Header.read(edit self, line: Int, text: Str) {
     "open" => @open = read_open(line, value)
     "start" => @start = read_time(line, value)
     "night" => @night = read_number(line, value, "C", -200, 200)
+    "collect" => @collects = read_yes_or_no(line, value)
     else => @objects.push(read_object(line, key, value))
   }
 }
@@ -171,6 +175,11 @@ fn read_number(line: Int, text: Str, unit: Str, low: Int, high: Int) -> Int {
   fail Mistake { line, message: "expected a whole number from {low} {unit} to {high} {unit}" }
 }
 
+fn read_yes_or_no(line: Int, text: Str) -> Bool {
+  if text is not "yes" | "no" { fail Mistake { line, message: "expected yes or no" } }
+  text == "yes"
+}
+
 fn read_name(line: Int, text: Str) -> Text {
   name = text.words().list().join(" ")
   if name.is_empty() or name.char_list().any(symbol => symbol.is_unsafe_to_print()) {
@@ -184,7 +193,7 @@ fn read_name(line: Int, text: Str) -> Text {
 fn read_object(line: Int, key: Str, value: Str) -> Object {
   [mark] = key.char_list() else fail Mistake {
     line,
-    message: "expected title, cell, room, warm, ice, open, start, night or an object's letter",
+    message: "expected title, cell, room, warm, ice, open, start, night, collect or an object's letter",
   }
 
   if mark == 'v' or not (unicode.is_letter(mark) or mark.is_digit()) {

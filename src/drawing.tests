@@ -10,6 +10,7 @@ const example = """
   start: 8:05
   open: 09:30  to 17:00
   night: -2 C
+  collect: yes
   K: metal #d9a441 Brass key: small
   é: wood Twig
 
@@ -28,6 +29,7 @@ test "reads the settings, the objects, the picture and the warm sides" {
   expect drawing.title == "Two finds"
   expect drawing.conditions == Conditions { cell_size: 5, room: 18, warm: 55, ice: -4 }
   expect drawing.hours == Hours { opens: 570, closes: 1020, start: 485, night: -2 }
+  expect drawing.collects
   expect drawing.objects == [
     Object { mark: 'K', name: "Brass key: small", material: :metal, color: 0xd9a441 },
     Object { mark: 'é', name: "Twig", material: :wood, color: none },
@@ -49,6 +51,7 @@ test "only the picture is needed" {
   expect parse("picture:\n#\n=").conditions
     == Conditions { cell_size: 3, room: 21, warm: 40, ice: -15 }
   expect parse("picture:\n#\n=").hours is none
+  expect not parse("{each("", "collect: no")}\npicture:\n#\n=").collects
 }
 
 test "by default the block is set out at opening, and the night is as warm as the room" {
@@ -75,10 +78,11 @@ test "a mistake in a setting is reported with its line" {
   expect mistake_in("") == "1: expected a line that says \"picture:\""
   expect mistake_in("|hello|picture:") == "2: expected a setting or an object, as in \"room: 21 C\""
   expect mistake_in("rom: 3 C|picture:")
-    == "1: expected title, cell, room, warm, ice, open, start, night or an object's letter"
+    == "1: expected title, cell, room, warm, ice, open, start, night, collect or an object's letter"
   expect mistake_in("room: 3 C|room: 4 C|picture:") == "2: room was already given on line 1"
   expect mistake_in("room: 70 F|picture:") == "1: expected a whole number from -200 C to 200 C"
   expect mistake_in("ice: 1 C|picture:") == "1: expected a whole number from -200 C to 0 C"
+  expect mistake_in("collect: maybe|picture:") == "1: expected yes or no"
   expect mistake_in("cell: 0 mm|picture:") == "1: expected a whole number from 1 mm to 100 mm"
   expect mistake_in("title: \u{1b}[2J|picture:") == "1: expected a name, with no control characters"
 }

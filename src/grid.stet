@@ -27,6 +27,10 @@ pub fn Grid.matter_at(self, x: Int, y: Int) -> Matter {
   if 0 <= x < @width and 0 <= y < @height { @cells[y * @width + x].matter } else { :air }
 }
 
+pub spec fn Grid.amount_of(self, matter: Matter) -> Int {
+  @cells.count(cell => cell.matter == matter)
+}
+
 pub fn Grid.is_solid(self, index: Int) -> Bool {
   0 <= index < @cells.size and @cells[index].matter is not :air
 }

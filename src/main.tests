@@ -350,6 +350,191 @@ test "every day has its rows, and the clocks stay lined up from the tenth" with 
   ]
 }
 
+test "a change of the doors waits for the step under way to end" with scenarios {
+  drawn = """
+    title: Long steps
+    cell: 100 mm
+    open: 10:00 to 17:00
+    night: 4 C
+    collect: no
+    F: stone Fossil
+    picture:
+      vvv
+      ###
+      #F#
+      ###
+    =======
+    """
+  expect timeline_of(drawn, "--until 30h") == """
+    Long steps
+
+        Time        Clock  Melted  What happens
+     7:05:00  Day 1 17:05      0%  The doors close
+    24:01:40  Day 2 10:01      0%  The doors open
+    28:53:20  Day 2 14:53     37%  Fossil appears
+    30:00:00  Day 2 16:00     37%  Time is up
+
+    Fossil is still held by the ice.
+    Seen by visitors: appearances 1 of 1, releases 0 of 0.
+    Cells of ice: 8 at the start, 3 melted, 5 still frozen.
+
+    """
+}
+
+const two_days = """
+  title: Two days
+  cell: 10 mm
+  open: 10:00 to 14:00
+  night: -5 C
+  collect: yes
+  C: metal #e3b040 Coin
+  S: shell Cockle
+  picture:
+      %%%%%%
+     ##########
+  >  ##CC######
+  >  ##CC##SS##
+  >  ######SS##
+     ##########
+  ===========^^===
+  """
+
+const two_days_timeline = """
+  Two days
+
+      Time        Clock  Melted  What happens
+   1:59:40  Day 1 11:59     21%  Cockle appears
+   2:06:10  Day 1 12:06     28%  Coin appears
+   3:49:40  Day 1 13:49     78%  Coin comes free
+   3:49:40  Day 1 13:49     78%  Coin is picked up
+   4:00:00  Day 1 14:00     83%  The doors close
+  24:00:00  Day 2 10:00     83%  The doors open
+  25:10:45  Day 2 11:10    100%  Cockle comes free
+  25:10:45  Day 2 11:10    100%  Cockle is picked up
+  25:10:45  Day 2 11:10    100%  The last of the ice melts
+
+  Seen by visitors: appearances 2 of 2, releases 2 of 2.
+  Cells of ice: 42 at the start, 42 melted, 0 still frozen.
+
+  """
+
+test "a cold night holds the melt, and each find is picked up as it comes free" with scenarios {
+  expect timeline_of(two_days, "--out show --frames 12") == two_days_timeline
+}
+
+test "a find that came free and was buried again isn't picked up until the ice is off it"
+    with scenarios {
+  drawn = """
+    title: Buried before the doors open
+    cell: 10 mm
+    open: 9:30 to 17:00
+    start: 7:15
+    collect: yes
+    C: metal Coin
+    M: glass Marble
+    picture:
+     ######
+     ######
+     ######
+     ######
+          #
+      C   #  M
+    ===========
+    """
+  expect timeline_of(drawn) == """
+    Buried before the doors open
+
+       Time        Clock  Melted  What happens
+    0:00:00  Day 1 07:15      0%  Coin appears (closed)
+    0:00:00  Day 1 07:15      0%  Marble appears (closed)
+    0:00:00  Day 1 07:15      0%  Coin comes free (closed)
+    0:00:00  Day 1 07:15      0%  Marble comes free (closed)
+    2:15:00  Day 1 09:30     23%  The doors open
+    2:15:00  Day 1 09:30     23%  Marble is picked up
+    4:46:30  Day 1 12:01     92%  Coin is picked up
+    4:54:50  Day 1 12:09    100%  The last of the ice melts
+
+    Seen by visitors: appearances 0 of 2, releases 0 of 2.
+    Cells of ice: 26 at the start, 26 melted, 0 still frozen.
+
+    """
+}
+
+test "a wrapped find isn't picked up until the room's air reaches it, and foam stays"
+    with scenarios {
+  drawn = """
+    title: A pearl and a parcel
+    cell: 10 mm
+    collect: yes
+    P: stone Pearl
+    O: shell Oyster
+    C: metal Coin
+    picture:
+    ###########
+    #OOO###%%%#
+    #OPO###%C%#
+    #OOO###%%%#
+    ###########
+    ===========
+    """
+  expect timeline_of(drawn) == """
+    A pearl and a parcel
+
+       Time  Melted  What happens
+    1:40:55      8%  Coin appears
+    1:40:55      8%  Coin comes free
+    2:03:40     13%  Pearl appears
+    2:03:40     13%  Oyster appears
+    2:03:40     13%  Pearl comes free
+    3:50:45     83%  Oyster comes free
+    3:50:45     83%  Pearl is picked up
+    3:50:45     83%  Oyster is picked up
+    5:35:10    100%  The last of the ice melts
+
+    Coin has not been picked up.
+    Cells of ice: 37 at the start, 37 melted, 0 still frozen.
+
+    """
+}
+
+test "a prop is picked up at opening, and what it held up falls" with scenarios {
+  drawn = """
+    title: Set out the evening before
+    cell: 10 mm
+    open: 10:00 to 17:00
+    start: 22:00
+    night: -1 C
+    collect: yes
+    W: wood Peg
+    T: bone Tooth
+    picture:
+     #####
+     ##T##
+     #####
+     %%%%%
+       W
+       W    <
+    =========
+    """
+  expect timeline_of(drawn) == """
+    Set out the evening before
+
+        Time        Clock  Melted  What happens
+     0:00:00  Day 1 22:00      0%  Peg appears (closed)
+     0:00:00  Day 1 22:00      0%  Peg comes free (closed)
+    12:00:00  Day 2 10:00      0%  The doors open
+    12:00:00  Day 2 10:00      0%  Peg is picked up
+    14:30:40  Day 2 12:30     64%  Tooth appears
+    16:14:40  Day 2 14:14    100%  Tooth comes free
+    16:14:40  Day 2 14:14    100%  Tooth is picked up
+    16:14:40  Day 2 14:14    100%  The last of the ice melts
+
+    Seen by visitors: appearances 1 of 2, releases 1 of 2.
+    Cells of ice: 14 at the start, 14 melted, 0 still frozen.
+
+    """
+}
+
 fn saved_frame(number: Int) -> List<u8>? { read_file_bytes("show/{frame_name(number)}") }
 
 test "saves the timeline, and frames that are evenly spaced from the start to the end"

@@ -67,7 +67,7 @@ pub fn Scene.new(drawing: Drawing, exhibit: Exhibit, pixels_per_cell: Int) -> Sc
     frost: match exhibit.fates[object] {
       :hidden => 0.68
       :showing(_) => 0.15
-      :free(..) => 0.0
+      :free(..) | :taken(..) => 0.0
     },
   })
 

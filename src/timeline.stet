@@ -24,7 +24,8 @@ pub fn report(drawing: Drawing, exhibit: Exhibit) -> Text {
     match fate {
       :hidden => text.add("{name} is still hidden.\n")
       :showing(_) => text.add("{name} is still held by the ice.\n")
-      :free(..) => {}
+      :free(..) => if drawing.collects { text.add("{name} has not been picked up.\n") }
+      :taken(..) => {}
     }
   }
 
@@ -69,7 +70,7 @@ fn events(drawing: Drawing, exhibit: Exhibit) -> List<Event> {
     },
   })
 
-  var appearances = List<Event>(), releases = List<Event>()
+  var appearances = List<Event>(), releases = List<Event>(), pickups = List<Event>()
   for index, fate in exhibit.fates {
     name = drawing.objects[index].name
     if fate.appearance() is some(milestone) {
@@ -79,6 +80,10 @@ fn events(drawing: Drawing, exhibit: Exhibit) -> List<Event> {
     if fate.release() is some(milestone) {
       releases.push(sight(drawing, milestone, "{name} comes free"))
     }
+
+    if fate.pickup() is some(milestone) {
+      pickups.push(Event { milestone, text: "{name} is picked up" })
+    }
   }
 
   block = exhibit.block
@@ -87,7 +92,7 @@ fn events(drawing: Drawing, exhibit: Exhibit) -> List<Event> {
     text: if block.has_ice() { "Time is up" } else { "The last of the ice melts" },
   }
 
-  (doors + appearances + releases + [ending]).sorted_by(event => event.milestone.time)
+  (doors + appearances + releases + pickups + [ending]).sorted_by(event => event.milestone.time)
 }
 
 // An event that visitors come to see, and miss if we're closed.
