@@ -255,3 +255,16 @@ test "a cold night freezes ice that had begun to thaw, and takes it no lower tha
   while block.elapsed < 23h { _ = block.step() }
   expect -30 * heat.degree <= block.temperatures[0] < -29 * heat.degree
 }
+
+test "what's left after a removal keeps its heat, and then heats as the plain version says" (
+  setup: Setup,
+  is_chosen: [Bool; 2],
+) {
+  drawn = setup.drawing(Conditions { cell_size: 100 })
+  var block = Block.new(drawn)
+  for _ in 0..5 { _ = block.step() }
+  before = block.heats
+  block.remove(is_chosen)
+  expect block.heats == before
+  for _ in 0..5 { _ = step_beside_plain_version(edit block, drawn) }
+}

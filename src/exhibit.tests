@@ -1,4 +1,6 @@
+import random
 import ./drawing
+import ./hours { Hours }
 import ./sketches
 
 fn exhibit_of(text: Str) -> Exhibit { Exhibit.new(sketches.drawing_of(sketches.from_text(text))) }
@@ -31,6 +33,30 @@ test "an object that ice falls around is sealed in, though it was drawn in the o
 
 test "an object that falls onto ice isn't released on the way" {
   expect exhibit_of("A/././#").fates[0] == :showing(start)
+}
+
+fn collected(text: Str) -> Exhibit {
+  Exhibit.new(Drawing { ..sketches.drawing_of(sketches.from_text(text)), collects: true })
+}
+
+const taken_at_start = Fate.taken(start, start, start)
+
+test "a pickup can uncover another find, which is picked up at the same time" {
+  exhibit = collected("%%.../%BA.#")
+  expect exhibit.fates == [taken_at_start, taken_at_start]
+  expect sketches.to_text(exhibit.block.grid) == "%%.../%...#"
+}
+
+test "finds that qualify go together, before what one held up can fall on the other" {
+  exhibit = collected(each("###/%../A.B", "###/%../B.A"))
+  expect exhibit.fates == [taken_at_start, taken_at_start]
+  expect sketches.to_text(exhibit.block.grid) == ".../###/%.."
+}
+
+test "a pickup can drop ice against a wrapped find, whose release still stands" {
+  exhibit = collected(".#../.%../.A%./.AB%")
+  expect exhibit.fates == [taken_at_start, :free(start, start)]
+  expect sketches.to_text(exhibit.block.grid) == "..../..../.#%./.%B%"
 }
 
 test "the object nearer the surface appears first" {
@@ -67,8 +93,9 @@ fn plain_spread(grid: Grid, is_passable: fn(Matter) -> Bool) -> Set<(Int, Int)> 
   }
 }
 
-// Whether the object can be seen, and whether it's free. This looks at every pair of cells.
-fn plain_look(grid: Grid, object: Size) -> (Bool, Bool) {
+// Whether the object can be seen, whether it's free, and whether it can be picked up. This looks at
+// every pair of cells.
+fn plain_look(grid: Grid, object: Size) -> (Bool, Bool, Bool) {
   room_air = plain_spread(grid, matter => matter is :air)
   unsealed = plain_spread(grid, matter => matter is not :ice)
   var is_bare = false, has_way = false, has_ice_on_it = false
@@ -84,31 +111,48 @@ fn plain_look(grid: Grid, object: Size) -> (Bool, Bool) {
   }
 
   is_free = has_way and not has_ice_on_it
-  (is_bare or is_free, is_free)
+  (is_bare or is_free, is_free, is_bare and not has_ice_on_it)
 }
 
 fn sides(x: Int, y: Int) -> [(Int, Int); 4] { [(x - 1, y), (x + 1, y), (x, y - 1), (x, y + 1)] }
 
-fn melt_beside_plain_version(grid: Grid) {
-  drawn = sketches.drawing_of(grid, drawing.Conditions { cell_size: 100 })
-  var block = Block.new(drawn)
+// The ice melts only if the night lets it.
+type Day = Hours where it.night >= 10
+
+fn melt_beside_plain_version(grid: Grid, hours: Day? = none, collects: Bool = false) {
+  var drawn = sketches.drawing_of(grid, drawing.Conditions { cell_size: 100 })
+  (drawn.hours, drawn.collects) = (hours, collects)
+  var block = Block.new(drawn), door_changes = List<Duration>()
   var appeared: [Duration?; 2] = [none, none], released: [Duration?; 2] = [none, none]
+  var picked_up: [Duration?; 2] = [none, none]
   loop {
+    is_open = sketches.is_open(drawn, block.elapsed)
+    var is_taken = [false, false]
     for object in 0..2 {
-      (is_seen, is_free) = plain_look(block.grid, object)
+      (is_seen, is_free, is_in_reach) = plain_look(block.grid, object)
       if is_seen and appeared[object] is none { appeared[object] = block.elapsed }
       if is_free and released[object] is none { released[object] = block.elapsed }
+      is_taken[object] = collects and is_open and is_in_reach
+      if is_taken[object] { picked_up[object] = block.elapsed }
+    }
+
+    if is_taken.has(true) {
+      block.remove(is_taken)
+      continue
     }
 
     if not block.has_ice() { break }
-    while not block.step() {}
+    while not block.step() and sketches.is_open(drawn, block.elapsed) == is_open {}
+    if sketches.is_open(drawn, block.elapsed) != is_open { door_changes.push(block.elapsed) }
   }
 
   var exhibit = Exhibit.new(drawn)
   exhibit.run_until(block.elapsed + 1h)
-  expect exhibit.block.elapsed == block.elapsed
+  expect exhibit.block.elapsed == block.elapsed and exhibit.block.grid == block.grid
+  expect exhibit.door_changes.map(change => change.time) == door_changes
   for object, fate in exhibit.fates {
     expect fate.appearance()?.time == appeared[object] and fate.release()?.time == released[object]
+    expect fate.pickup()?.time == picked_up[object]
   }
 }
 
@@ -116,6 +160,29 @@ test "every object appears and comes free just when a plain version says" (
   marks: sketches.Scribble,
 ) {
   melt_beside_plain_version(sketches.from_scribble(marks))
+}
+
+test "so it does with any hours, and it's picked up just when the plain version says" (
+  marks: sketches.Scribble,
+  hours: Day?,
+  collects: Bool,
+) {
+  melt_beside_plain_version(sketches.from_scribble(marks), hours, collects)
+}
+
+// These have props and things that lie on them more often than scribbles do.
+test "so it is in three hundred piles of small finds, set out before opening" {
+  var rng = random.new(1)
+  for _ in 0..300 {
+    var matter = List<Matter>()
+    for _ in 0..20 {
+      matter.push([Matter.air, :air, :ice, :insulation][rng.below(4)])
+    }
+
+    for object in 0..2 { matter[rng.below(20)] = :object(object) }
+    hours = Hours { opens: 600, closes: 1020, start: 540, night: 20 }
+    melt_beside_plain_version(Grid.of(4, 5, matter), hours, collects: true)
+  }
 }
 
 type Wrapping = sketches.Mark where it is not :ice | :first_object
