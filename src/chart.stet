@@ -5,13 +5,13 @@ import ./canvas { Area, Canvas, color }
 import ./drawing { Drawing }
 import ./exhibit { Exhibit, Fate }
 import ./font
+import ./hours { Hours }
 import ./scene
 import ./timeline
 
 // Sizes are in pixels.
 pub const lane_height = 24
 const max_name_width = 16 * font.advance
-const status_width = 15 * font.advance
 const spacing = 12
 
 pub const dim_color = color(0x8293ad)
@@ -22,6 +22,7 @@ const hidden_color = color(0x3a5578)
 pub fn draw(edit canvas: Canvas, area: Area, drawing: Drawing, exhibit: Exhibit, total: Duration) {
   widest = drawing.objects.map(object => font.width(object.name)).max() else return
   name_width = min(widest, max_name_width)
+  status_width = widest_status(drawing, total) * font.advance
   status_x = area.x + area.width - status_width
   track_x = area.x + name_width + spacing
   for index, fate in exhibit.fates {
@@ -32,7 +33,7 @@ pub fn draw(edit canvas: Canvas, area: Area, drawing: Drawing, exhibit: Exhibit,
     font.draw(edit canvas, drawing.objects[index].name, name, text_color)
     font.draw(
       edit canvas,
-      status(fate),
+      status(fate, drawing.hours),
       Area { ..name, x: status_x, width: status_width },
       text_color,
     )
@@ -42,13 +43,21 @@ pub fn draw(edit canvas: Canvas, area: Area, drawing: Drawing, exhibit: Exhibit,
   }
 }
 
-fn status(fate: Fate) -> Text {
-  match fate {
-    :hidden => "hidden"
-    :showing(appeared) => "seen {timeline.clock(appeared.time).pad_start(8)}"
-    :free(_, released) => "free {timeline.clock(released.time).pad_start(8)}"
-    :taken(_, _, picked_up) => "taken {timeline.clock(picked_up.time).pad_start(8)}"
+fn status(fate: Fate, hours: Hours? = none) -> Text {
+  (word, latest) = match fate {
+    :hidden => return "hidden"
+    :showing(appeared) => ("seen", appeared)
+    :free(_, released) => ("free", released)
+    :taken(_, _, picked_up) => ("taken", picked_up)
   }
+
+  "{word} {timeline.caption(hours, latest.time).pad_start(8)}"
+}
+
+// In letters. It's the same in every frame, so that the tracks stay still.
+fn widest_status(drawing: Drawing, total: Duration) -> Int {
+  word = if drawing.collects { "taken " } else { "free " }
+  word.size + if drawing.hours is some(hours) { hours.day_and_clock(total).size } else { 10 }
 }
 
 type Lane { track: Area, total: Duration }

@@ -15,6 +15,7 @@ test "a lane shows what has happened so far" {
   expect lane_at(:hidden, 2h) == "--.........."
   expect lane_at(:showing(at(3h)), 5h) == "---==......."
   expect lane_at(:free(at(3h), at(8h)), 11h) == "---====|||.."
+  expect lane_at(:taken(at(3h), at(8h), at(10h)), 11h) == "---====|||.."
   expect lane_at(:free(at(0s), at(0s)), 0s, total: 0s) == "||.........."
 }
 
@@ -22,4 +23,13 @@ test "the status gives the time of the latest event" {
   expect status(:hidden) == "hidden"
   expect status(:showing(at(90m))) == "seen  1:30:00"
   expect status(:free(at(90m), at(11h))) == "free 11:00:00"
+  expect status(:taken(at(90m), at(11h), at(12h))) == "taken 12:00:00"
+}
+
+test "with hours, it gives the day and clock" {
+  hours = Hours { opens: 600, closes: 1020, start: 510, night: 5 }
+  expect status(:hidden, hours) == "hidden"
+  expect status(:showing(at(35m)), hours) == "seen Day 1 09:05"
+  expect status(:free(at(35m), at(16h)), hours) == "free Day 2 00:30"
+  expect status(:taken(at(35m), at(16h), at(26h)), hours) == "taken Day 2 10:30"
 }

@@ -14,6 +14,7 @@ pub type Scale = Int where 1 <= it <= 32
 // Sizes are in pixels.
 const margin = 24
 const min_width = 640
+const min_width_with_hours = 760  // The heading then has more to say.
 const heading_height = 46
 const tray_height = 8
 const basin_height = 44
@@ -35,9 +36,10 @@ type Layout { width: Size, height: Size, scale: Scale, cells: Area, basin: Area,
 fn Layout.new(drawing: Drawing, scale: Scale) -> Layout {
   grid_width = drawing.grid.width * scale
   grid_height = drawing.grid.height * scale
+  narrowest = if drawing.hours is none { min_width } else { min_width_with_hours }
 
   // Most video encoders need both sizes to be even.
-  width = max(grid_width + 2 * margin, min_width).round_up(2)
+  width = max(grid_width + 2 * margin, narrowest).round_up(2)
   cells = Area {
     x: (width - grid_width) / 2,
     y: heading_height + margin,
@@ -73,7 +75,8 @@ pub fn render(drawing: Drawing, exhibit: Exhibit, total: Duration, scale: Scale)
 fn draw_heading(edit canvas: Canvas, title: Str, exhibit: Exhibit) {
   block = exhibit.block
   melted = timeline.percent(block.melted_ice, block.original_ice)
-  progress = "{melted.pad_start(4)} melted {timeline.clock(block.elapsed).pad_start(9)}"
+  time = timeline.caption(block.hours, block.elapsed)
+  progress = "{melted.pad_start(4)} melted {time.pad_start(9)}"
   width = font.width(progress)
   right = Area {
     x: canvas.width - margin - width,

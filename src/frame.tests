@@ -177,3 +177,17 @@ test "curly quotes and long dashes are shown as the plain ones" {
   expect captions_for("A\u{201c}\u{201d}\u{201e}\u{201f}") == captions_for("A\"\"\"\"")
   expect captions_for("A\u{2012}\u{2013}\u{2014}\u{2015}") == captions_for("A----")
 }
+
+// The ice against the flint takes more than ten days to melt.
+test "a lane has room to say when its find was taken, with hours or without" {
+  settings = each("", "open: 0:00 to 23:59")
+  drawn = drawing.parse(
+    "cell: 100 mm\nroom: 1 C\ncollect: yes\n{settings}\nA: stone Flint\npicture:\n###\n#A#\n==="
+  )
+  var exhibit = Exhibit.new(drawn)
+  exhibit.run_until(1000h)
+  expect exhibit.block.elapsed > 240h
+  picture = Picture(render(drawn, exhibit, exhibit.block.elapsed, 5).to_ppm())
+  time = timeline.caption(drawn.hours, exhibit.block.elapsed).lower_ascii()
+  expect picture.captions() == ["what the ice lets go 100% melted {time}", "flint taken {time}"]
+}

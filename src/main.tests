@@ -419,7 +419,7 @@ const two_days_timeline = """
   """
 
 test "a cold night holds the melt, and each find is picked up as it comes free" with scenarios {
-  expect timeline_of(two_days, "--out show --frames 12") == two_days_timeline
+  expect timeline_of(two_days) == two_days_timeline
 }
 
 test "a find that came free and was buried again isn't picked up until the ice is off it"
@@ -629,6 +629,35 @@ test "each frame's captions say what the timeline says by then" with scenarios {
     }
 
     expect statuses.size == 7  // Each object was caught hidden, seen and free.
+  })
+}
+
+// The frames are 2:17:20 apart, from 10:00 on day 1.
+test "with hours, the captions give the timeline's days and clocks, and who's been taken"
+    with scenarios {
+  with_tool(() => {
+    write_file("days", two_days)
+    expect run_command("days --out show --frames 12") == CommandResult { stdout: two_days_timeline }
+    expect saved_picture(0).captions()
+      == ["two days 0% melted day 1 10:00", "coin hidden", "cockle hidden"]
+    expect saved_picture(1).captions()[1..] == ["coin seen day 1 12:06", "cockle seen day 1 11:59"]
+    expect saved_picture(7).captions()
+      == ["two days 83% melted day 2 02:01", "coin taken day 1 13:49", "cockle seen day 1 11:59"]
+    expect saved_picture(11).captions()
+      == ["two days 100% melted day 2 11:10", "coin taken day 1 13:49", "cockle taken day 2 11:10"]
+  })
+}
+
+test "a find that's picked up is gone from the scene" with scenarios {
+  with_tool(() => {
+    write_file("days", two_days)
+    expect run_command("days --out show --frames 12 --scale 5").exit_code == 0
+
+    // The coin and the cockle have four cells each, and the foam has six.
+    things = [1, 2, 11].map(
+      number => saved_picture(number).sights(6, 5).count(sight => sight is :something_else)
+    )
+    expect things == [14, 10, 6]
   })
 }
 

@@ -12,6 +12,11 @@ pub fn clock(time: Duration) -> Text {
   "{seconds / 3600}:{(seconds / 60 % 60).zero_pad(2)}:{(seconds % 60).zero_pad(2)}"
 }
 
+// A time as the frames give it: by the day and clock if there are hours, and otherwise as elapsed.
+pub fn caption(hours: Hours?, time: Duration) -> Text {
+  if hours is some(day) { day.day_and_clock(time) } else { clock(time) }
+}
+
 // This rounds down, so that it says 100% only when there's no ice left.
 pub fn percent(melted: Size, original: Size) -> Text { "{melted * 100 / original}%" }
 
