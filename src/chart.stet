@@ -1,11 +1,12 @@
 // The chart under the scene. Each object has a lane, which fills in as time goes by: dim while the
 // object is hidden, in its own color from when it appears, and up to a white mark where it's freed.
+// A band behind the lanes shows each stretch for which we're closed.
 import shading { Rgb, white }
 import ./canvas { Area, Canvas, color }
 import ./drawing { Drawing }
 import ./exhibit { Exhibit, Fate }
 import ./font
-import ./hours { Hours }
+import ./hours { Hours, is_open_at }
 import ./scene
 import ./timeline
 
@@ -15,6 +16,7 @@ const max_name_width = 16 * font.advance
 const spacing = 12
 
 pub const dim_color = color(0x8293ad)
+pub const closed_color = color(0x463a78)
 const track_color = color(0x18233b)
 const hidden_color = color(0x3a5578)
 
@@ -39,7 +41,9 @@ pub fn draw(edit canvas: Canvas, area: Area, drawing: Drawing, exhibit: Exhibit,
     )
 
     track = Area { x: track_x, y: y + 2, width: status_x - spacing - track_x, height: 10 }
-    draw_lane(edit canvas, Lane { track, total }, fate, exhibit.block.elapsed, paint)
+    lane = Lane { track, total }
+    draw_closed(edit canvas, lane, drawing.hours, exhibit.block.step_length())
+    draw_lane(edit canvas, lane, fate, exhibit.block.elapsed, paint)
   }
 }
 
@@ -69,6 +73,23 @@ fn Lane.x_at(self, time: Duration) -> Int {
 
 fn Lane.between(self, from: Duration, to: Duration) -> Area {
   Area { ..@track, x: @x_at(from), width: @x_at(to) - @x_at(from) }
+}
+
+// The last moment that `x_at` puts in this column.
+fn Lane.time_at(self, x: Int) -> Duration {
+  if @total == 0s { return 0s }
+  Duration.from_ms(((x + 1 - @track.x) * @total.ms() - 1) / @track.width)
+}
+
+// A moment is open or closed as the start of its step is, so the band agrees with the timeline.
+fn draw_closed(edit canvas: Canvas, lane: Lane, hours: Hours?, step_length: Duration) {
+  top = lane.track.y - (lane_height - lane.track.height) / 2
+  for x in lane.track.x..lane.track.x + lane.track.width {
+    steps = lane.time_at(x).ms() / step_length.ms()
+    if not is_open_at(hours, step_length * steps) {
+      canvas.fill(Area { x, y: top, width: 1, height: lane_height }, closed_color)
+    }
+  }
 }
 
 fn draw_lane(edit canvas: Canvas, lane: Lane, fate: Fate, now: Duration, paint: Rgb) {

@@ -22,6 +22,7 @@ const heater_width = 6
 
 const panel_color = color(0x0a1020)
 const steel_color = color(0x8d9bb0)
+const dark_heater_color = color(0x4a3530)
 const basin_color = color(0x111c33)
 const water_color = color(0x3d9be0)
 
@@ -66,7 +67,7 @@ pub fn render(drawing: Drawing, exhibit: Exhibit, total: Duration, scale: Scale)
   draw_heading(edit canvas, drawing.title, exhibit)
   draw_scene(edit canvas, layout, Scene(drawing, exhibit, scale))
   draw_tray(edit canvas, layout)
-  draw_heaters(edit canvas, layout, drawing)
+  draw_heaters(edit canvas, layout, drawing, is_on: exhibit.block.is_open)
   draw_water(edit canvas, layout, exhibit)
   chart.draw(edit canvas, layout.chart, drawing, exhibit, total)
   canvas
@@ -86,12 +87,24 @@ fn draw_heading(edit canvas: Canvas, title: Str, exhibit: Exhibit) {
   }
 
   font.draw(edit canvas, progress, right, chart.dim_color)
+
+  // The sign's place is kept while we're open, so that a long title is always cut alike.
+  sign = Area { ..right, x: right.x - font.width("closed "), width: font.width("closed") }
+  if not block.is_open { draw_closed_sign(edit canvas, sign) }
+  title_end = if block.hours is none { right.x } else { sign.x }
   font.draw(
     edit canvas,
     title,
-    Area { ..right, x: margin, width: right.x - margin - font.advance },
+    Area { ..right, x: margin, width: title_end - margin - font.advance },
     shading.white,
   )
+}
+
+// It has the color of the lanes' closed stretches, and so is the key to them.
+fn draw_closed_sign(edit canvas: Canvas, area: Area) {
+  board = Area { x: area.x - 6, y: area.y - 5, width: area.width + 10, height: area.height + 10 }
+  canvas.fill(board, chart.closed_color)
+  font.draw(edit canvas, "closed", area, shading.white)
 }
 
 fn draw_scene(edit canvas: Canvas, layout: Layout, scene: Scene) {
@@ -119,39 +132,28 @@ fn draw_tray(edit canvas: Canvas, layout: Layout) {
   }
 }
 
-fn draw_heaters(edit canvas: Canvas, layout: Layout, drawing: Drawing) {
+fn draw_heaters(edit canvas: Canvas, layout: Layout, drawing: Drawing, is_on: Bool) {
+  paint = if is_on { warm_color } else { dark_heater_color }
   cells = layout.cells
   scale = layout.scale
   warm = drawing.warm_sides
   for row in warm.left {
-    canvas.fill(
-      Area { x: 0, y: cells.y + row * scale, width: heater_width, height: scale },
-      warm_color,
-    )
+    canvas.fill(Area { x: 0, y: cells.y + row * scale, width: heater_width, height: scale }, paint)
   }
 
   for row in warm.right {
     x = layout.width - heater_width
-    canvas.fill(
-      Area { x, y: cells.y + row * scale, width: heater_width, height: scale },
-      warm_color,
-    )
+    canvas.fill(Area { x, y: cells.y + row * scale, width: heater_width, height: scale }, paint)
   }
 
   for column in warm.top {
     y = cells.y - margin
-    canvas.fill(
-      Area { x: cells.x + column * scale, y, width: scale, height: heater_width },
-      warm_color,
-    )
+    canvas.fill(Area { x: cells.x + column * scale, y, width: scale, height: heater_width }, paint)
   }
 
   for column in warm.tray {
     y = cells.y + cells.height
-    canvas.fill(
-      Area { x: cells.x + column * scale, y, width: scale, height: tray_height },
-      warm_color,
-    )
+    canvas.fill(Area { x: cells.x + column * scale, y, width: scale, height: tray_height }, paint)
   }
 }
 

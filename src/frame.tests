@@ -1,5 +1,6 @@
-import ./drawing
+import ./drawing { WarmSides }
 import ./grid { Grid }
+import ./hours { Hours }
 import ./pictures { Picture, Sight }
 import ./sketches
 
@@ -132,6 +133,34 @@ test "there's a heater at each warm side, and nowhere else" (heaters: sketches.H
   var drawn = sketches.drawing_of(sketches.from_text("..../.##./.A#./.##%/.#B%"))
   drawn.warm_sides = heaters.warm_sides()
   expect picture_of(drawn, Exhibit.new(drawn)).heaters(5, 5) == drawn.warm_sides
+}
+
+test "while we're closed the heaters are dark, and they're lit again at opening" (
+  heaters: sketches.Heaters,
+) {
+  var drawn = sketches.drawing_of(sketches.from_text("..../.##./.A#./.##%/.#B%"))
+  drawn.warm_sides = heaters.warm_sides()
+  drawn.hours = Hours { opens: 600, closes: 1020, start: 599, night: 5 }
+  var exhibit = Exhibit.new(drawn)
+  closed = picture_of(drawn, exhibit)
+  expect closed.heaters(5, 5) == WarmSides {}
+  expect closed.heaters(5, 5, pictures.dark_heater) == drawn.warm_sides
+
+  exhibit.run_until(1m)
+  expect picture_of(drawn, exhibit).heaters(5, 5) == drawn.warm_sides
+}
+
+test "a long title leaves room for CLOSED, and is cut alike by day and by night" {
+  var drawn = sketches.drawing_of(sketches.from_text("#A.B"))
+  drawn.title = "All that the winter left on the beach"
+  drawn.hours = Hours { opens: 600, closes: 1020, start: 599, night: 5 }
+  var exhibit = Exhibit.new(drawn)
+  expect picture_of(drawn, exhibit).captions()[0]
+    == "all that the winter left o.. closed 0% melted day 1 09:59"
+
+  exhibit.run_until(1m)
+  expect picture_of(drawn, exhibit).captions()[0]
+    == "all that the winter left o.. 0% melted day 1 10:00"
 }
 
 fn scale_for(width: Size, height: Size) -> Scale {

@@ -574,9 +574,11 @@ fn rows_of(printed: Str) -> List<Row> {
   })
 }
 
-fn Row.seconds(self) -> Int {
+fn Row.seconds(self) -> Int { seconds_in(@clock) }
+
+fn seconds_in(time: Str) -> Int {
   [some(hours), some(minutes), some(seconds)] =
-    @clock.split(':').map(part => part.to_int()) else panic("a time has three parts")
+    time.split(':').map(part => part.to_int()) else panic("a time has three parts")
   hours * 3600 + minutes * 60 + seconds
 }
 
@@ -641,10 +643,37 @@ test "with hours, the captions give the timeline's days and clocks, and who's be
     expect saved_picture(0).captions()
       == ["two days 0% melted day 1 10:00", "coin hidden", "cockle hidden"]
     expect saved_picture(1).captions()[1..] == ["coin seen day 1 12:06", "cockle seen day 1 11:59"]
-    expect saved_picture(7).captions()
-      == ["two days 83% melted day 2 02:01", "coin taken day 1 13:49", "cockle seen day 1 11:59"]
+    expect saved_picture(7).captions() == [
+      "two days closed 83% melted day 2 02:01",
+      "coin taken day 1 13:49",
+      "cockle seen day 1 11:59",
+    ]
     expect saved_picture(11).captions()
       == ["two days 100% melted day 2 11:10", "coin taken day 1 13:49", "cockle taken day 2 11:10"]
+  })
+}
+
+// The doors change late here, at the ends of steps of 500 s.
+test "every lane is marked closed from each closing in the timeline to the next opening"
+    with scenarios {
+  drawn = "cell: 100 mm\nroom: 0 C\nopen: 10:00 to 17:00\nstart: 8:00\nA: wood Ash\nB: wood Box\npicture:\n#B#A#\n====="
+  with_tool(() => {
+    write_file("days", drawn)
+    printed = run_command("days --until 50h --out show --frames 2").stdout
+    doors = printed.lines().filter(line => line.contains("The doors"))
+    expect doors.size == 5
+
+    lanes = saved_picture(0).closed_stretches() + saved_picture(1).closed_stretches()
+    expect lanes.size == 4
+    for lane in lanes {
+      var expected = List<Bool>()
+      for line in doors {
+        seconds = seconds_in(line.trim().cut(' ').0)
+        expected.grow_to(lane.size * seconds / (50 * 3600), line.ends_with("open"))
+      }
+
+      expect lane == expected
+    }
   })
 }
 

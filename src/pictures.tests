@@ -11,7 +11,9 @@ const dim_ink = 0x8293ad
 const panel = 0x0a1020
 const steel = 0x8d9bb0
 const dry_basin = 0x111c33
-const heater = 0xff8a3d
+const lit_heater = 0xff8a3d
+pub const dark_heater = 0x4a3530
+const closed_band = 0x463a78
 
 pub type Picture { pub readonly width: Int, pub readonly height: Int, bytes: List<u8> }
 
@@ -98,6 +100,21 @@ pub fn Picture.lit_lanes(self) -> List<Bool> {
   })
 }
 
+// For each lane, whether each pixel along its track has the band for closed just above it.
+pub fn Picture.closed_stretches(self) -> List<List<Bool>> {
+  tops = @line_tops()[1..]
+  tracks = @tracks()
+  List.filled_by(tops.size, lane => {
+    row = List.filled_by(@width, x => @color_at(x, tops[lane] + 6))
+    track = tracks[lane]
+    left = List
+        .filled_by(@width - track.size, x => x)
+        .find_where(x => row[x..x + track.size] == track)
+      else panic("the track is in its row")
+    List.filled_by(track.size, x => @color_at(left + x, tops[lane] - 3) == closed_band)
+  })
+}
+
 // The colors along each lane's track, from left to right. A track is the longest stretch of its row
 // that isn't bare panel.
 pub fn Picture.tracks(self) -> List<List<Int>> {
@@ -149,8 +166,8 @@ pub fn Picture.sights(self, rows: Int, scale: Int) -> List<Sight> {
   })
 }
 
-// The rows and columns that have a heater at their end.
-pub fn Picture.heaters(self, rows: Int, scale: Int) -> WarmSides {
+// The rows and columns that have a heater of this color at their end.
+pub fn Picture.heaters(self, rows: Int, scale: Int, heater: Int = lit_heater) -> WarmSides {
   stand = @stand()
   top = stand.y - rows * scale
   var found = WarmSides {}

@@ -61,7 +61,7 @@ pub fn Scene.new(drawing: Drawing, exhibit: Exhibit, pixels_per_cell: Int) -> Sc
   })
 
   measure_depths(grid, edit tiles)
-  add_glow(grid, drawing.warm_sides, edit tiles)
+  if exhibit.block.is_open { add_glow(grid, drawing.warm_sides, edit tiles) }
   looks = List.filled_by(exhibit.fates.size, object => Look {
     paint: object_color(drawing, object),
     frost: match exhibit.fates[object] {

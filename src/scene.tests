@@ -1,6 +1,7 @@
 import colors
 import ./drawing { Conditions }
 import ./frame
+import ./hours { Hours }
 import ./sketches
 
 test "every point of any scene has a color, even beyond its edges" (marks: sketches.Scribble) {
@@ -119,6 +120,13 @@ test "beside the grid only the rows' warm sides glow, and above it only the colu
     above = vec2(F32(x) + 0.5, -2.0)
     expect wall_color(grid, warm, above).r > wall_color(grid, WarmSides {}, above).r + 0.2
   }
+}
+
+test "nothing glows while we're closed" (marks: sketches.Scribble, heaters: sketches.Heaters) {
+  var drawn = sketches.drawing_of(sketches.from_scribble(marks))
+  drawn.warm_sides = heaters.warm_sides()
+  drawn.hours = Hours { opens: 600, closes: 1020, start: 0, night: 5 }
+  expect Scene(drawn, Exhibit.new(drawn), 3).tiles.all(tile => tile.glow() == 0.0)
 }
 
 test "ice draws back as it thaws" {
