@@ -1,5 +1,6 @@
 // The chart under the scene. Each object has a lane, which fills in as time goes by: dim while the
 // object is hidden, in its own color from when it appears, and up to a white mark where it's freed.
+// That stretch may have no length, so a square beside the name has the color too.
 // A band behind the lanes shows each stretch for which we're closed.
 import shading { Rgb, white }
 import ./canvas { Area, Canvas, color }
@@ -14,6 +15,7 @@ import ./timeline
 pub const lane_height = 24
 const max_name_width = 16 * font.advance
 const spacing = 12
+const swatch_size = 10
 
 pub const dim_color = color(0x8293ad)
 pub const closed_color = color(0x463a78)
@@ -32,6 +34,17 @@ pub fn draw(edit canvas: Canvas, area: Area, drawing: Drawing, exhibit: Exhibit,
     paint = scene.object_color(drawing, index)
     text_color = if fate is :hidden { dim_color } else { white }
     name = Area { x: area.x, y, width: name_width, height: font.height }
+    if fate is not :hidden {
+      swatch = Area {
+        x: area.x - swatch_size - 6,
+        y: y + 2,
+        width: swatch_size,
+        height: swatch_size,
+      }
+
+      canvas.fill(swatch, paint)
+    }
+
     font.draw(edit canvas, drawing.objects[index].name, name, text_color)
     font.draw(
       edit canvas,

@@ -100,6 +100,21 @@ test "a lane's caption is dim until its object appears" {
   expect picture_of(drawn, Exhibit.new(drawn)).lit_lanes() == [false, true, true]
 }
 
+test "a lane shows its find's color once it has appeared, even if it came free at once" {
+  drawn = drawing.parse("""
+    {each("", "collect: yes", "open: 10:00 to 17:00\nstart: 9:00")}
+    H: stone #00ff00 Hidden
+    S: stone #ff0000 Showing
+    F: stone #0000ff Free
+    picture:
+    ###...
+    #H#S.F
+    ======
+    """)
+  lanes = Picture(render(drawn, Exhibit.new(drawn), each(0s, 100h), 5).to_ppm()).lane_colors()
+  expect not lanes[0].has(0x00ff00) and lanes[1].has(0xff0000) and lanes[2].has(0x0000ff)
+}
+
 test "the scene has ice, air and other things where the block has them, all through a melt" {
   drawn = drawing.parse(block)
   var exhibit = Exhibit.new(drawn)

@@ -699,6 +699,10 @@ test "the frames keep a pearl hidden for as long as the timeline does" with scen
     }
 
     expect saved_picture(3).captions()[1..] == ["oyster seen 4:26:25", "pearl free 4:26:25"]
+
+    // It has no stretch between appearing and coming free, but its lane still gets its color.
+    expect [2, 3].map(number => saved_picture(number).lane_colors()[1].has(0xf0705a))
+      == [false, true]
   })
 }
 

@@ -100,6 +100,11 @@ pub fn Picture.lit_lanes(self) -> List<Bool> {
   })
 }
 
+// All the colors in each lane, across the whole frame.
+pub fn Picture.lane_colors(self) -> List<Set<Int>> {
+  @line_tops()[1..].map(top => Set.of(List.filled_by(@width, x => @color_at(x, top + 6))))
+}
+
 // For each lane, whether each pixel along its track has the band for closed just above it.
 pub fn Picture.closed_stretches(self) -> List<List<Bool>> {
   tops = @line_tops()[1..]
