@@ -77,7 +77,8 @@ fn draw_heading(edit canvas: Canvas, title: Str, exhibit: Exhibit) {
   block = exhibit.block
   melted = timeline.percent(block.melted_ice, block.original_ice)
   time = timeline.caption(block.hours, block.elapsed)
-  progress = "{melted.pad_start(4)} melted {time.pad_start(9)}"
+  time_width = if block.hours is none { "100:00:00".size } else { "Day 10 00:00".size }
+  progress = "{melted.pad_start(4)} melted {time.pad_start(time_width)}"
   width = font.width(progress)
   right = Area {
     x: canvas.width - margin - width,

@@ -171,11 +171,11 @@ test "a long title leaves room for CLOSED, and is cut alike by day and by night"
   drawn.hours = Hours { opens: 600, closes: 1020, start: 599, night: 5 }
   var exhibit = Exhibit.new(drawn)
   expect picture_of(drawn, exhibit).captions()[0]
-    == "all that the winter left o.. closed 0% melted day 1 09:59"
+    == "all that the winter left .. closed 0% melted day 1 09:59"
 
   exhibit.run_until(1m)
   expect picture_of(drawn, exhibit).captions()[0]
-    == "all that the winter left o.. 0% melted day 1 10:00"
+    == "all that the winter left .. 0% melted day 1 10:00"
 }
 
 fn scale_for(width: Size, height: Size) -> Scale {
