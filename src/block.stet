@@ -184,12 +184,25 @@ pub fn Block.remove(edit self, is_chosen: [Bool]) {
   claim @conditions == old @conditions and identical(@warm_sides, old @warm_sides)
   claim @hours == old @hours and @substances == old @substances
 
-  for edit cell in @grid.cells {
-    if cell.matter is :object(object) and is_chosen[object] { cell.matter = :air }
-  }
-
+  lift_out(edit @grid, is_chosen)
   gravity.settle(edit @grid)
   @paths = find_paths(@grid, @substances, @conditions, @warm_sides, @hours, @is_open)
+}
+
+fn lift_out(edit grid: Grid, is_chosen: [Bool]) {
+  claim grid == without(old grid, is_chosen)
+  claim every matter: Matter {
+    if matter is not :air {
+      grid.amount_of(matter)
+        == if is_among(matter, is_chosen) { 0 } else { (old grid).amount_of(matter) }
+    }
+  }
+
+  for index in 0..grid.cells.size {
+    if grid.cells[index].matter is :object(object) and is_chosen[object] {
+      grid.cells[index].matter = :air
+    }
+  }
 }
 
 spec fn is_among(matter: Matter, is_chosen: [Bool]) -> Bool {

@@ -80,6 +80,10 @@ pub type Exhibit {
   claim every method { keeps_notes(old @fates, @fates) }
   // Nothing else leaves the scene but melted ice.
   claim every method { keeps_the_rest((old @block).grid, @block.grid, @fates) }
+  // The settings stay as they were drawn.
+  claim every method {
+    @collects == old @collects and @block.hours == old @block.hours
+  }
 
 fn milestone_of(block: Block) -> Milestone {
   claim result.time == block.elapsed and result.melted_ice == block.melted_ice
@@ -130,6 +134,7 @@ pub fn Exhibit.new(drawing: Drawing) -> Exhibit {
   claim result.fates.size == drawing.objects.size
   claim result.collects == drawing.collects and result.block.hours == drawing.hours
   claim not result.has_pickup_due()
+  claim drawing.collects or is_fair_start(result)
 
   var exhibit = set_out(drawing)
   exhibit.collect()
@@ -141,17 +146,19 @@ fn set_out(drawing: Drawing) -> Exhibit {
   claim result.fates.size == drawing.objects.size
   claim result.collects == drawing.collects and result.block.hours == drawing.hours
   claim every fate in result.fates { fate is not :taken(..) }
-  claim every object, fate in result.fates {
-    if fate is :free(..) { not touches_ice(result.block.grid, object) }
-  }
-
-  claim every object, fate in result.fates {
-    fate is :hidden or not is_sealed_in(result.block.grid, object)
-  }
+  claim is_fair_start(result)
 
   block = Block.new(drawing)
   fates = observe(block, List.filled(drawing.objects.size, Fate.hidden))
   Exhibit { block, fates, collects: drawing.collects }
+}
+
+// No ice touches an object that's free, and any that's sealed in is hidden.
+spec fn is_fair_start(exhibit: Exhibit) -> Bool {
+  every object, fate in exhibit.fates {
+    (fate is not :free(..) or not touches_ice(exhibit.block.grid, object))
+      and (fate is :hidden or not is_sealed_in(exhibit.block.grid, object))
+  }
 }
 
 // Takes every whole step that fits before `time`, but stops when the last of the ice has melted.
@@ -167,6 +174,7 @@ pub fn Exhibit.run_until(edit self, time: Duration) {
 fn Exhibit.step(edit self) {
   claim @block.elapsed == old @block.elapsed + (old @block).step_length()
   claim if not (old self).has_pickup_due() { not @has_pickup_due() }
+  claim @collects or is_fair_judgment(old @fates, @fates, @block)
 
   if @melt() { @collect() }
 }
@@ -216,6 +224,7 @@ spec fn is_fair_judgment(before: [Fate], after: [Fate], block: Block) -> Bool {
 // One pickup can lead to another, at the same time.
 fn Exhibit.collect(edit self) {
   claim not @has_pickup_due()
+  claim (old self).has_pickup_due() or identical(self, old self)
   claim @block.elapsed == old @block.elapsed and @door_changes == old @door_changes
 
   while @pick_up() {}
