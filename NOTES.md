@@ -56,6 +56,7 @@
 - Runs that save to the same folder take turns, unless its disk has no locks.
 - Every frame's lanes show the closed stretches of the whole run, even those still to come. They
   begin and end where the timeline's doors do, to a pixel, so a very short one may not show.
+- A frame is at least 640 pixels wide, or 760 with `open`, to leave room for CLOSED and the day.
 - Once a find has appeared, its lane has a square of its color beside its name.
 - Frames round off corners, but the middle of each cell always shows what's in it.
 - Captions are in capitals without accents. Every printable ASCII sign, and £, € and °, is shown as

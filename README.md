@@ -67,6 +67,7 @@ with `//` is a comment, and these settings are optional:
 | `room: 21 C` | The temperature of the room and the tray |
 | `warm: 40 C` | That of the warm sides |
 | `ice: -15 C` | That of the whole block at the start |
+| `open`, `start`, `night`, `collect` | See "The visitors' day", below |
 
 An object that's given no color takes one by its place in the list. Each of the first twelve places
 has its own, and then they repeat, so the thirteenth looks like the first.
@@ -88,28 +89,95 @@ to melt, a run goes on until `--until`, and a week takes half a minute for 20 by
 A drawing can't say whether a wrapping could be opened. So a pearl can come free before its oyster
 does, and a coin in foam is free at 0:00:00 if the foam reaches the room from the start.
 
+## The visitors' day
+
+| Setting | Meaning | Without it |
+|-|-|-|
+| `open: 10:00 to 17:00` | Every day's hours, up to but not including the second time, which has to be later | We never close |
+| `start: 8:30` | When the block is set out on day 1. Elapsed time and `--until` count from then | At opening |
+| `night: -2 C` | The temperature of the room and the whole tray while we're closed | That of `room` |
+| `collect: yes` | Whether staff pick finds up | `no` |
+
+Times are H:MM or HH:MM, from 0:00 to 23:59. `start` and `night` need `open`. Here's the first
+drawing over two days, with a warm patch on its tray:
+
+    title: Two days
+    cell: 10 mm
+    open: 10:00 to 14:00
+    night: -5 C
+    collect: yes
+    C: metal #e3b040 Coin
+    S: shell Cockle
+    picture:
+        %%%%%%
+       ##########
+    >  ##CC######
+    >  ##CC##SS##
+    >  ######SS##
+       ##########
+    ===========^^===
+
+Its timeline is:
+
+    Two days
+
+        Time        Clock  Melted  What happens
+     1:59:40  Day 1 11:59     21%  Cockle appears
+     2:06:10  Day 1 12:06     28%  Coin appears
+     3:49:40  Day 1 13:49     78%  Coin comes free
+     3:49:40  Day 1 13:49     78%  Coin is picked up
+     4:00:00  Day 1 14:00     83%  The doors close
+    24:00:00  Day 2 10:00     83%  The doors open
+    25:10:45  Day 2 11:10    100%  Cockle comes free
+    25:10:45  Day 2 11:10    100%  Cockle is picked up
+    25:10:45  Day 2 11:10    100%  The last of the ice melts
+
+    Seen by visitors: appearances 2 of 2, releases 2 of 2.
+    Cells of ice: 42 at the start, 42 melted, 0 still frozen.
+
+- While we're closed, all warm sides are off, and every cell keeps its heat through the change. The
+  doors wait for the step of time that's under way, which is 5 s for cells of 10 mm, and 8 min 20 s
+  for cells of 100 mm.
+- An appearance or a release while we're closed ends in "(closed)", and isn't counted as seen.
+- A find is picked up at the first moment when we're open, no ice touches it and the room's air
+  reaches one of its sides. Having come free earlier isn't enough. All that qualify go together,
+  what they held up falls, and then everything is judged again at that same time. Foam stays.
+- The run still ends with the last ice, even at night. The timeline then names each free find that
+  "has not been picked up".
+- The frames give the day and clock. A purple band behind the lanes marks the closed stretches,
+  during which the heading says CLOSED and the heaters are dark. A find that's picked up is gone
+  from the scene, and its lane says TAKEN and when.
+
 ## What's proved, and what's tested
 
 These are proved:
 
 - Every cell of the original ice is counted as either still frozen or melted.
-- No object appears or is released while ice seals it in, at the start or in any step.
+- No object appears or is released while ice seals it in, at the start, in any step or after any
+  pickup.
 - An object is released only when no ice touches it, even at a corner, and as soon as that's true
   and it isn't sealed in. The time that a step notes, for a release or an appearance, is its own.
-- An object appears no later than it's released. No time is noted ahead of the clock, and one that
-  has been noted never changes.
+- An object appears no later than it's released, and is released no later than it's picked up. No
+  time is noted ahead of the clock, and one that has been noted never changes.
+- A find is picked up only with `collect: yes`, while we're open, when it has come free and no ice
+  touches it. It's picked up as soon as the search for the room's air also reaches it, together with
+  all others that qualify, and then none of it is left. That search is only tested.
+- Nothing else leaves the scene but melted ice.
+- While we're closed, heat flows as if no warm side were drawn, and all that comes from outside the
+  block is at the night's temperature. A whole step is open or closed by the clock at its start, and
+  each change of the doors is noted. Telling from the clock whether we're open is only tested.
 - A run takes no step past the time that it's given, and stops sooner only if no ice is left.
-- Before each step of melting, all that's left has a connection to the tray.
-- A step takes away just the ice whose heat has reached what melting needs. Apart from that, things
-  only fall, a row at a time, and a cell moves down if and only if it has no connection.
+- Before each step of melting, all that's left has a connection to the tray, even after a pickup.
+- Melting takes away just the ice whose heat has reached what it needs. Apart from that and pickups,
+  things only fall, a row at a time, and a cell moves down if and only if it has no connection.
 - Over a whole fall, what had a connection stays where it is, and all else comes straight down.
   Neighboring cells that were drawn as one piece of ice, one object or one piece of insulation come
-  down equally far. No part of an object or of the insulation is lost.
+  down equally far. No part of an object or of the insulation is lost in a fall.
 - In a step, each cell gains or loses only what its paths carry. A path between two cells neither
-  makes nor loses heat, and every other path brings the temperature of the room or of the warm
-  sides. None leads to air, or to ice that has drained away.
-- The paths are never out of date. They're those of the block's present shape, with the warm sides
-  and the settings as they were drawn.
+  makes nor loses heat, and every other path brings the temperature of the room, the warm sides or
+  the night. None leads to air, to ice that has drained away or to a find that has been picked up.
+- The paths are never out of date. They're those of the block's present shape, with the settings as
+  they were drawn, and while we're open, all of the warm sides.
 - No file is replaced or removed until the disk has said that it isn't the drawing.
 
 Apart from that last one, the proofs stop at the block and the times that are noted for it. They
@@ -122,16 +190,18 @@ figure for the heat of melting and the length of a step. So these are only teste
 | The heat of melting, and the length of a step | Against times and amounts worked out by hand |
 | That nothing gets warmer or colder than its surroundings, and that a melt in a warm room ends | On generated blocks. The length of a step is also tried for every cell size and pair of materials |
 | Which cell holds which, when the room's air reaches an object, and that a run notes only what its steps do | Against plain versions, on generated blocks, all through a melt |
-| That the frames and the timeline tell the same story | One drawing's saved frames are read back from their pixels. Their captions, lanes, ice and water are compared with the printed timeline. So are the captions of a pearl in an oyster |
+| When we're open, and the day and clock | By examples at each boundary, and against a plain clock with generated hours, through whole melts with their pickups |
+| That the frames and the timeline tell the same story | One drawing's saved frames are read back from their pixels. Their captions, lanes, ice and water are compared with the printed timeline. So are the captions of a pearl in an oyster and of the two days above, and the closed stretches of another drawing |
 | That signs are shown as themselves | Each is read back from a title and a lane |
-| The objects' colors and frost, and the heaters and their glow | By reading colors back, with generated warm sides for the heaters and the glow |
+| The objects' colors and frost, and the heaters and their glow | By reading colors back, with generated warm sides for the heaters and the glow, open and closed |
 | That the twelve colors are easy to tell apart | By measuring each against the others, the ice and the foam, for normal color vision |
 | That the middle of each cell is painted as what's in it | On generated blocks and scales, all through a melt |
 | That a timeline is only ever beside all of its own frames | With simulated kills, power cuts and disk faults, and with two runs at once |
 | Reading the drawing, the timeline's text, the options and the saved files | By examples, and on damaged drawings |
 
 The generated blocks have 4 by 5 cells, or 7 by 6 around a wrapped object. Scripts melt the two
-examples and a block of 120 by 80, and check that everything melts and comes free. Nothing checks
-the textures, the shading or the falling drops. Overflow and indexes are checked at run time.
+examples and a block of 120 by 80, and check that everything melts and comes free. Another melts the
+beach block over two days. Nothing checks the textures, the shading or the falling drops. Overflow
+and indexes are checked at run time.
 
 The times haven't been compared with a real block. NOTES.md says what the model assumes.
