@@ -656,7 +656,17 @@ test "with hours, the captions give the timeline's days and clocks, and who's be
 // The doors change late here, at the ends of steps of 500 s.
 test "every lane is marked closed from each closing in the timeline to the next opening"
     with scenarios {
-  drawn = "cell: 100 mm\nroom: 0 C\nopen: 10:00 to 17:00\nstart: 8:00\nA: wood Ash\nB: wood Box\npicture:\n#B#A#\n====="
+  drawn = """
+    cell: 100 mm
+    room: 0 C
+    open: 10:00 to 17:00
+    start: 8:00
+    A: wood Ash
+    B: wood Box
+    picture:
+    #B#A#
+    =====
+    """
   with_tool(() => {
     write_file("days", drawn)
     printed = run_command("days --until 50h --out show --frames 2").stdout
