@@ -1,9 +1,7 @@
 # Notes
 
 ## Open questions
-- Should an opening or a night that's shorter than a step be listed? The clock at a step's start
-  rules the whole step, so one that begins and ends inside a step changes nothing, and has no rows.
-  It takes large cells and odd hours, as `cell: 100 mm` with `open: 0:00 to 23:59`.
+None.
 
 ## Rules that must always hold
 1. Every cell of the original ice is counted as either still frozen or melted.
@@ -17,11 +15,14 @@
 7. Heat comes only from the room, the tray and the warm sides, and nothing gets warmer or colder
    than what's around it.
 8. The frames and the timeline tell the same story. A folder that has a timeline.txt has all of that
-   run's frames and no others, even after a power cut.
+   run's frames, numbered with no gaps, and no others, even after a power cut.
 9. The drawing is never replaced or removed.
 10. A find is picked up only while we're open, when it has come free and no ice touches it. Nothing
     else leaves the scene but melted ice.
 11. No warm side gives heat while we're closed.
+12. `--skip-closed` never changes the melt or its timeline.
+13. Every frame at which we're open is saved, as the very picture that it would be without
+    `--skip-closed`.
 
 ## Other rules
 - Ice at a corner touches an object. One that lies loose on top of the block isn't released yet.
@@ -41,6 +42,8 @@
 - A fall takes no time. What was drawn in mid-air has fallen by the first frame.
 - Time goes in steps of 0.05 s times the square of the cell's size in millimeters, and `--until` and
   each frame stop at the last whole step. Times are printed to the second below.
+- An opening or a night that begins and ends inside one step changes nothing and gets no rows, since
+  the clock at a step's start rules the whole step.
 - At one moment the timeline lists doors, appearances, releases, pickups and the ending, each kind
   in the drawing's order. That's so even where a pickup is what let another find appear.
 - What happens at the end of a step goes by the clock at that end. So a find that comes free just as
@@ -51,8 +54,11 @@
 - Temperatures are whole degrees from -200 C to 200 C, and the ice starts at 0 C or below.
 - All metal conducts as stainless steel does.
 - A drawing with no ice, or with an object that's missing or in several parts, is refused.
-- There are from 2 to 10,000 frames. timeline.txt is removed first and saved last, so a run that
-  fails while it's saving frames leaves none.
+- `--frames` is from 2 to 10,000. timeline.txt is removed first and saved last, so a run that fails
+  while it's saving frames leaves none.
+- `--skip-closed` goes by a frame's heading, and so by the last whole step before its moment. The
+  first and last frames are left out like any other. If all are, the run still succeeds: it saves
+  timeline.txt, removes an earlier run's frames and says "0 saved".
 - Runs that save to the same folder take turns, unless its disk has no locks.
 - Every frame's lanes show the closed stretches of the whole run, even those still to come. They
   begin and end where the timeline's doors do, to a pixel, so a very short one may not show.
