@@ -11,6 +11,7 @@ first appears and when it comes free, and saves the melt as a time-lapse of PPM 
 |-|-|
 | `--out FOLDER` | Save frame-0000.ppm and so on, and timeline.txt. An earlier run's frames there are replaced or removed. |
 | `--frames N` | How many frames, evenly spaced from the start to the end. The default is 60, of about 1.6 MB each. |
+| `--skip-closed` | Leave out the frames at which we're closed. See "The visitors' day", below. |
 | `--scale N` | Pixels for each cell, from 1 to 32. By default the scene fits in 800 by 480. |
 | `--until TIME` | Stop after this long, as in `8h30m`, even if there's ice left. The default is a week. |
 
@@ -147,6 +148,15 @@ Its timeline is:
 - The frames give the day and clock. A purple band behind the lanes marks the closed stretches,
   during which the heading says CLOSED and the heaters are dark. A find that's picked up is gone
   from the scene, and its lane says TAKEN and when.
+
+To leave the nights out of the time-lapse, add `--skip-closed`. The frames' moments are still spaced
+by `--frames`, and those whose heading would say CLOSED are left out. The rest are the same pictures,
+numbered from frame-0000.ppm with no gaps. One more line is printed after the timeline, and isn't in
+timeline.txt. For the two days above, with `--frames 12`, it's:
+
+    Frames: 3 saved, 9 left out.
+
+Without `open`, nothing is left out. Without `--out`, the option does nothing.
 
 ## What's proved, and what's tested
 

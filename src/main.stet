@@ -17,6 +17,7 @@ data Options {
   drawing: cli.File,
   out: cli.File?,           // save the frames and timeline.txt in this folder
   frames: FrameCount = 60,  // how many frames, evenly spaced from the start to the end
+  skip_closed: Bool,        // leave out the frames at which we're closed
   scale: frame.Scale?,      // pixels for each cell, in place of what fits in 800 by 480
   until: TimeLimit = 168h,  // stop after this long, even if there's ice left
 }
@@ -58,26 +59,32 @@ fn spare_drawing(file: Path, options: Options) {
 }
 
 // The frames can't be spaced until it's known when the melt ends, so this melts the block again.
-fn save_frames(folder: Path, drawn: Drawing, outcome: Exhibit, options: Options) {
+// Returns how many it saved.
+fn save_frames(folder: Path, drawn: Drawing, outcome: Exhibit, options: Options) -> Size {
   scale = options.scale else frame.fitting_scale(drawn)
   total = outcome.block.elapsed
-  var replay = Exhibit.new(drawn)
+  var replay = Exhibit.new(drawn), saved = 0
   for number in 0..options.frames {
     replay.run_until(frame_time(total, number, options.frames))
+    if options.skip_closed and not replay.block.is_open { continue }
+
     picture = frame.render(drawn, replay, total, scale)
-    file: Path = "{folder}/{frame_name(number)}"
+    file: Path = "{folder}/{frame_name(saved)}"
     spare_drawing(file, options)
     io.save(file, picture.to_ppm())
+    saved += 1
   }
 
   // The last frames of an earlier, longer run would end up in this one's video.
   for name in io.list_names(folder) {
-    if frame_number(name) is some(number) and number >= options.frames {
+    if frame_number(name) is some(number) and number >= saved {
       file: Path = "{folder}/{name}"
       spare_drawing(file, options)
       io.remove(file)
     }
   }
+
+  saved
 }
 
 // Runs that save to the same folder take turns, unless its disk has no locks.
@@ -86,14 +93,16 @@ fn wait_for_turn(folder: Path) -> io.Lock? {
 }
 
 // The timeline goes first and comes back last, so a folder that has one holds a whole time-lapse.
-fn save_all(folder: Path, drawn: Drawing, outcome: Exhibit, options: Options) {
+// Returns how many frames it saved.
+fn save_all(folder: Path, drawn: Drawing, outcome: Exhibit, options: Options) -> Size {
   timeline_file: Path = "{folder}/timeline.txt"
   io.make_folders(folder)
   _turn = wait_for_turn(folder)
   spare_drawing(timeline_file, options)
   io.remove(timeline_file)
-  save_frames(folder, drawn, outcome, options)
+  saved = save_frames(folder, drawn, outcome, options)
   io.save(timeline_file, timeline.report(drawn, outcome))
+  saved
 }
 
 fn run(options: Options) {
@@ -105,13 +114,17 @@ fn run(options: Options) {
   drawn = read_drawing(options.drawing)
   var outcome = Exhibit.new(drawn)
   outcome.run_until(options.until)
+  var report = timeline.report(drawn, outcome)
   if options.out is some(out) {
-    save_all(out.path(), drawn, outcome, options) catch io.Error(e) {
+    saved = save_all(out.path(), drawn, outcome, options) catch io.Error(e) {
       fail Failure.unwritable("{e}")
+    }
+
+    if options.skip_closed {
+      report.add("Frames: {saved} saved, {options.frames - saved} left out.\n")
     }
   }
 
-  report = timeline.report(drawn, outcome)
   io.with_stdout(add => add(report)) catch e { fail Failure.unwritable("{e}") }
 }
 

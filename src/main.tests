@@ -860,6 +860,220 @@ test "a shorter run removes the frames that are left over, and nothing else" wit
   })
 }
 
+// The frames that a folder holds, which have to be numbered with no gaps.
+fn frames_in(folder: Str) -> List<List<u8>> {
+  slots = List.filled_by(30, number => read_file_bytes("{folder}/{frame_name(number)}"))
+  frames = slots.filter_map(slot => slot)
+  expect slots[..frames.size].all(slot => slot is not none)
+  frames
+}
+
+// What a run with --skip-closed prints. It has to save the same timeline as a run without it, and
+// just those of that run's frames whose numbers are in `kept`.
+fn printed_when_skipping(drawn: Str, options: Str, kept: [Int]) -> Text {
+  var outcome = CommandResult {}
+  with_tool(() => {
+    write_file("drawing", drawn)
+    whole = run_command("drawing --out whole {options}")
+    outcome = run_command("drawing --out show {options} --skip-closed")
+    expect read_file("show/timeline.txt") == whole.stdout
+
+    frames = frames_in("whole")
+    expect frames_in("show") == kept.map(number => frames[number])
+  })
+
+  expect outcome.exit_code == 0 and outcome.stderr == ""
+  outcome.stdout
+}
+
+test "--skip-closed leaves the night out, and numbers the rest with no gaps" with scenarios {
+  expect printed_when_skipping(two_days, "--frames 12", kept: [0, 1, 11])
+    == "{two_days_timeline}Frames: 3 saved, 9 left out.\n"
+}
+
+test "a frame just as the doors close is left out, and one just as they open is saved"
+    with scenarios {
+  expect printed_when_skipping(two_days, "--frames 7 --until 24h", kept: [0, 6]) == """
+    Two days
+
+        Time        Clock  Melted  What happens
+     1:59:40  Day 1 11:59     21%  Cockle appears
+     2:06:10  Day 1 12:06     28%  Coin appears
+     3:49:40  Day 1 13:49     78%  Coin comes free
+     3:49:40  Day 1 13:49     78%  Coin is picked up
+     4:00:00  Day 1 14:00     83%  The doors close
+    24:00:00  Day 2 10:00     83%  The doors open
+    24:00:00  Day 2 10:00     83%  Time is up
+
+    Cockle is still held by the ice.
+    Seen by visitors: appearances 2 of 2, releases 1 of 1.
+    Cells of ice: 42 at the start, 35 melted, 7 still frozen.
+    Frames: 2 saved, 5 left out.
+
+    """
+}
+
+test "after an early start, the first frame that's saved is the first that's open" with scenarios {
+  drawn = """
+    title: An early start
+    cell: 10 mm
+    open: 10:00 to 14:00
+    start: 7:00
+    night: -5 C
+    collect: yes
+    C: metal #e3b040 Coin
+    S: shell Cockle
+    picture:
+        %%%%%%
+       ##########
+    >  ##CC######
+    >  ##CC##SS##
+    >  ######SS##
+       ##########
+    ===========^^===
+    """
+  expect printed_when_skipping(drawn, "--frames 5 --until 6h", kept: [2, 3, 4]) == """
+    An early start
+
+       Time        Clock  Melted  What happens
+    3:00:00  Day 1 10:00      0%  The doors open
+    4:47:35  Day 1 11:47     21%  Cockle appears
+    4:54:05  Day 1 11:54     28%  Coin appears
+    6:00:00  Day 1 13:00     64%  Time is up
+
+    Coin is still held by the ice.
+    Cockle is still held by the ice.
+    Seen by visitors: appearances 2 of 2, releases 0 of 0.
+    Cells of ice: 42 at the start, 27 melted, 15 still frozen.
+    Frames: 3 saved, 2 left out.
+
+    """
+}
+
+// Frame 1 is due at 11:01, after closing time, but shows the last whole step, at 10:58.
+test "a frame is left out by what its heading says, and not by when it was due" with scenarios {
+  drawn = """
+    title: Long steps
+    cell: 100 mm
+    open: 10:00 to 11:00
+    C: metal Coin
+    picture:
+     ###
+     #C#
+     ###
+    =====
+    """
+  expect printed_when_skipping(drawn, "--frames 25 --until 24h30m", kept: [0, 1, 24]) == """
+    Long steps
+
+        Time        Clock  Melted  What happens
+     1:06:40  Day 1 11:06      0%  The doors close
+    24:01:40  Day 2 10:01     62%  The doors open
+    24:26:40  Day 2 10:26     62%  Time is up
+
+    Coin is still hidden.
+    Seen by visitors: appearances 0 of 0, releases 0 of 0.
+    Cells of ice: 8 at the start, 5 melted, 3 still frozen.
+    Frames: 3 saved, 22 left out.
+
+    """
+}
+
+test "with no hours, no frame is left out" with scenarios {
+  drawn = """
+    title: Always open
+    cell: 10 mm
+    collect: yes
+    C: metal #e3b040 Coin
+    S: shell Cockle
+    picture:
+        %%%%%%
+       ##########
+    >  ##CC######
+    >  ##CC##SS##
+    >  ######SS##
+       ##########
+    ===========^^===
+    """
+  expect printed_when_skipping(drawn, "--frames 4", kept: [0, 1, 2, 3]) == """
+    Always open
+
+       Time  Melted  What happens
+    1:59:40     21%  Cockle appears
+    2:06:10     28%  Coin appears
+    3:49:40     78%  Coin comes free
+    3:49:40     78%  Coin is picked up
+    4:37:00    100%  Cockle comes free
+    4:37:00    100%  Cockle is picked up
+    4:37:00    100%  The last of the ice melts
+
+    Cells of ice: 42 at the start, 42 melted, 0 still frozen.
+    Frames: 4 saved, 0 left out.
+
+    """
+}
+
+test "the frames are counted only with both --out and --skip-closed" with scenarios {
+  options = each("--frames 12 --skip-closed", "--out show --frames 3")
+  expect timeline_of(two_days, options) == two_days_timeline
+}
+
+test "a night inside one step gets no rows, and costs no frames" with scenarios {
+  drawn = """
+    title: A short night
+    cell: 100 mm
+    open: 0:00 to 23:59
+    C: metal Coin
+    picture:
+     ###
+     #C#
+     ###
+    =====
+    """
+  all = List.filled_by(26, number => Int(number))
+  expect printed_when_skipping(drawn, "--frames 26 --until 25h", kept: all) == """
+    A short night
+
+        Time        Clock  Melted  What happens
+    25:00:00  Day 2 01:00     62%  Time is up
+
+    Coin is still hidden.
+    Seen by visitors: appearances 0 of 0, releases 0 of 0.
+    Cells of ice: 8 at the start, 5 melted, 3 still frozen.
+    Frames: 26 saved, 0 left out.
+
+    """
+}
+
+// The second frame is due at 10:00:20, in a step that began at 9:57.
+test "an opening inside one step gets no rows, and no frames" with scenarios {
+  drawn = "cell: 100 mm\nopen: 10:00 to 10:01\nstart: 9:57\npicture:\n#\n="
+  expect printed_when_skipping(drawn, "--frames 6 --until 1000s", kept: []).lines()[3..] == [
+    "0:16:40  Day 1 10:13      0%  Time is up",
+    "",
+    "Seen by visitors: appearances 0 of 0, releases 0 of 0.",
+    "Cells of ice: 1 at the start, 0 melted, 1 still frozen.",
+    "Frames: 0 saved, 6 left out.",
+  ]
+}
+
+test "an earlier run's frames don't follow those that --skip-closed saves, even if it saves none"
+    with scenarios {
+  (start, saved) = each(("10:00", 2), ("7:00", 0))
+  with_tool(() => {
+    write_file("days", "cell: 20 mm\nopen: 10:00 to 10:30\nstart: {start}\npicture:\n#\n=")
+    command = "days --out show --frames 4 --scale 1 --until 1h"
+    expect run_command(command).exit_code == 0 and frames_in("show").size == 4
+    expect run_command("{command} --skip-closed").exit_code == 0 and frames_in("show").size == saved
+  })
+}
+
+test "--help lists --skip-closed" with scenarios {
+  with_tool(() => {
+    expect run_command("--help").stdout.contains("--skip-closed")
+  })
+}
+
 test "a run that fails partway leaves no timeline beside its frames" with scenarios {
   with_tool(() => {
     write_file("show/timeline.txt", "an old one")
