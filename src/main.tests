@@ -3,6 +3,7 @@ import server/scenarios {
   CommandResult, check_concurrent, main_host, power_loss, read_file, read_file_bytes, run_command,
   start_command, wait, write_file,
 }
+import ./hours { Hours }
 import ./pictures { Picture }
 
 const pair = """
@@ -1057,6 +1058,38 @@ test "an opening inside one step gets no rows, and no frames" with scenarios {
   ]
 }
 
+fn time_of_day(minutes: Int) -> Text { "{minutes / 60}:{(minutes % 60).zero_pad(2)}" }
+
+// A cold night can hold this melt over until the next day.
+test "with any hours, just the frames whose heading says CLOSED are left out" (
+  hours: Hours,
+  until_minutes: u16,
+) with scenarios {
+  drawn = """
+    cell: 100 mm
+    open: {time_of_day(hours.opens)} to {time_of_day(hours.closes)}
+    start: {time_of_day(hours.start)}
+    night: {hours.night} C
+    collect: yes
+    C: metal Coin
+    picture:
+    >#C#
+    ====
+    """
+  options = "--frames 4 --scale 1 --until {until_minutes}m"
+  var printed = "", kept = List<Int>()
+  with_tool(() => {
+    write_file("drawing", drawn)
+    printed = run_command("drawing --out show {options}").stdout
+    for number in 0..4 {
+      if not saved_picture(number).captions()[0].contains("closed") { kept.push(number) }
+    }
+  })
+
+  expect printed_when_skipping(drawn, options, kept)
+    == "{printed}Frames: {kept.size} saved, {4 - kept.size} left out.\n"
+}
+
 test "an earlier run's frames don't follow those that --skip-closed saves, even if it saves none"
     with scenarios {
   (start, saved) = each(("10:00", 2), ("7:00", 0))
@@ -1116,6 +1149,21 @@ test "whatever fails, a timeline is only ever beside all of its own frames" with
   with_tool(() => {
     wholes = whole_time_lapses([short_run, long_run])
     outcome = simulate(() => run_command(short_run))
+    power_loss()
+    expect read_file("show/timeline.txt") is none or wholes.has(saved_files())
+    expect outcome.exit_code != 0 or saved_files() == wholes[0]
+  })
+}
+
+// Its first frame is left out, so its two others replace two of the long run's three.
+const early = "cell: 20 mm\nopen: 10:00 to 17:00\nstart: 9:45\npicture:\n#\n="
+const skipping_run = "early --out show --frames 3 --scale 1 --until 1h --skip-closed"
+
+test "so it is when frames are left out" with scenarios {
+  with_tool(() => {
+    write_file("early", early)
+    wholes = whole_time_lapses([skipping_run, long_run])
+    outcome = simulate(() => run_command(skipping_run))
     power_loss()
     expect read_file("show/timeline.txt") is none or wholes.has(saved_files())
     expect outcome.exit_code != 0 or saved_files() == wholes[0]

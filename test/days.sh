@@ -13,3 +13,14 @@ grep -qx "24:00:00  Day 2 10:00 *$closing  The doors open" printed
 grep -qx 'Seen by visitors: appearances 5 of 5, releases 5 of 5.' printed
 test "$(grep -c ' is picked up$' printed)" = 5
 grep -qx 'Cells of ice: 1616 at the start, 1616 melted, 0 still frozen.' printed
+
+# The lobby's time-lapse has both days' frames, and none of the night's 34.
+"$PROGRAM" drawing --out show > /dev/null
+"$PROGRAM" drawing --out lobby --skip-closed > counted
+echo 'Frames: 26 saved, 34 left out.' | cat printed - | cmp - counted
+cmp printed lobby/timeline.txt
+test "$(($(ls lobby | wc -l)))" = 27
+for number in $(seq 0 25); do
+  was=$((number < 15 ? number : number + 34))
+  cmp "$(printf 'lobby/frame-%04d.ppm' "$number")" "$(printf 'show/frame-%04d.ppm' "$was")"
+done
