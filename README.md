@@ -188,11 +188,18 @@ These are proved:
   the night. None leads to air, to ice that has drained away or to a find that has been picked up.
 - The paths are never out of date. They're those of the block's present shape, with the settings as
   they were drawn, and while we're open, all of the warm sides.
+- The timeline that a run prints and saves depends only on the drawing and `--until`, so
+  `--skip-closed` never changes it. The count of frames that's printed after it is only tested.
+- A run that succeeds has saved every frame at which we're open, and without `--skip-closed` the
+  others too. Each is the same picture of the same melt, with the option or without. They're numbered
+  in order from 0 with no gaps, no other frame is saved, and only later numbers are removed. That an
+  earlier run's extra frames are all removed is only tested.
 - No file is replaced or removed until the disk has said that it isn't the drawing.
 
-Apart from that last one, the proofs stop at the block and the times that are noted for it. They
+Apart from those last three, the proofs stop at the block and the times that are noted for it. They
 cover the calls that return, and they share with the code its rule for which cell holds which, its
-figure for the heat of melting and the length of a step. So these are only tested:
+figure for the heat of melting, the length of a step, the frames' moments and names, and how a frame
+is painted and a timeline is written. So these are only tested:
 
 | What | How |
 |-|-|
@@ -202,6 +209,7 @@ figure for the heat of melting and the length of a step. So these are only teste
 | Which cell holds which, when the room's air reaches an object, and that a run notes only what its steps do | Against plain versions, on generated blocks, all through a melt |
 | When we're open, and the day and clock | By examples at each boundary, and against a plain clock with generated hours, through whole melts with their pickups |
 | That the frames and the timeline tell the same story | One drawing's saved frames are read back from their pixels. Their captions, lanes, ice and water are compared with the printed timeline. So are the captions of a pearl in an oyster and of the two days above, and the closed stretches of another drawing |
+| That `--skip-closed` leaves out just the frames whose heading says CLOSED | By reading the headings back, with generated hours, and comparing the files with those of a run without it |
 | That signs are shown as themselves | Each is read back from a title and a lane |
 | The objects' colors and frost, and the heaters and their glow | By reading colors back, with generated warm sides for the heaters and the glow, open and closed |
 | That the twelve colors are easy to tell apart | By measuring each against the others, the ice and the foam, for normal color vision |
@@ -211,7 +219,7 @@ figure for the heat of melting and the length of a step. So these are only teste
 
 The generated blocks have 4 by 5 cells, or 7 by 6 around a wrapped object. Scripts melt the two
 examples and a block of 120 by 80, and check that everything melts and comes free. Another melts the
-beach block over two days. Nothing checks the textures, the shading or the falling drops. Overflow
-and indexes are checked at run time.
+beach block over two days, with `--skip-closed` and without. Nothing checks the textures, the shading
+or the falling drops. Overflow and indexes are checked at run time.
 
 The times haven't been compared with a real block. NOTES.md says what the model assumes.

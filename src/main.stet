@@ -1,10 +1,13 @@
 // thaw DRAWING [--out FOLDER]
+part wanted_output
+
 import cli
 import io
 import system
 import ./drawing { Drawing }
 import ./exhibit { Exhibit }
 import ./frame
+import ./hours { is_open_at }
 import ./timeline
 
 type TimeLimit = Duration where it >= 0s, "can't be negative"
@@ -61,10 +64,29 @@ fn spare_drawing(file: Path, options: Options) {
 // The frames can't be spaced until it's known when the melt ends, so this melts the block again.
 // Returns how many it saved.
 fn save_frames(folder: Path, drawn: Drawing, outcome: Exhibit, options: Options) -> Size {
+  // Each frame that's wanted is saved, under the next number, and nothing else is.
+  claim if succeeds {
+    has_saved_wanted(folder, drawn, outcome.block.elapsed, options, options.frames)
+      and result == wanted_before(drawn, outcome.block.elapsed, options, options.frames)
+      and io.save.calls.size == result
+  }
+
+  // Only frames that are numbered after those are removed.
+  claim before io.remove(file, _) {
+    any number in wanted_before(drawn, outcome.block.elapsed, options, options.frames)..10_000 {
+      number >= 0 and file == frame_file(folder, number)
+    }
+  }
+
   scale = options.scale else frame.fitting_scale(drawn)
   total = outcome.block.elapsed
   var replay = Exhibit.new(drawn), saved = 0
   for number in 0..options.frames {
+    invariant identical(some(replay), melt_at(drawn, total, options.frames, number - 1))
+    invariant has_saved_wanted(folder, drawn, total, options, number)
+    invariant saved == wanted_before(drawn, total, options, number)
+    invariant io.save.calls.size == saved
+
     replay.run_until(frame_time(total, number, options.frames))
     if options.skip_closed and not replay.block.is_open { continue }
 
@@ -106,6 +128,18 @@ fn save_all(folder: Path, drawn: Drawing, outcome: Exhibit, options: Options) ->
 }
 
 fn run(options: Options) {
+  // Whatever the other options are, the timeline is that of the drawing and `--until`. It's saved
+  // just as it is, and it's the first thing that's printed.
+  claim if succeeds {
+    any read_drawing(_) returned drawn {
+      plain_timeline(drawn, options.until) is some(expected)
+        and (options.out is none
+          or last io.save(_, saved, _) returned _ and saved == expected.bytes)
+        and io.printed() is some(printed)
+        and printed.starts_with(expected.bytes)
+    }
+  }
+
   // No file is replaced or removed until the disk has said that it isn't the drawing.
   claim before io.save(file, _, _) { io.is_same_file(options.drawing.path(), file) returned false }
   claim before io.remove(file, _) { io.is_same_file(options.drawing.path(), file) returned false }
