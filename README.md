@@ -150,9 +150,9 @@ Its timeline is:
   from the scene, and its lane says TAKEN and when.
 
 To leave the nights out of the time-lapse, add `--skip-closed`. The frames' moments are still spaced
-by `--frames`, and those whose heading would say CLOSED are left out. The rest are the same pictures,
-numbered from frame-0000.ppm with no gaps. One more line is printed after the timeline, and isn't in
-timeline.txt. For the two days above, with `--frames 12`, it's:
+by `--frames`, and those whose heading would say CLOSED are left out. The rest are the same
+pictures, numbered from frame-0000.ppm with no gaps. One more line is printed after the timeline,
+and isn't in timeline.txt. For the two days above, with `--frames 12`, it's:
 
     Frames: 3 saved, 9 left out.
 
@@ -191,9 +191,9 @@ These are proved:
 - The timeline that a run prints and saves depends only on the drawing and `--until`, so
   `--skip-closed` never changes it. The count of frames that's printed after it is only tested.
 - A run that succeeds has saved every frame at which we're open, and without `--skip-closed` the
-  others too. Each is the same picture of the same melt, with the option or without. They're numbered
-  in order from 0 with no gaps, no other frame is saved, and only later numbers are removed. That an
-  earlier run's extra frames are all removed is only tested.
+  others too. Each is the same picture of the same melt, with the option or without. They're
+  numbered in order from 0 with no gaps, no other frame is saved, and only later numbers are
+  removed. That an earlier run's extra frames are all removed is only tested.
 - No file is replaced or removed until the disk has said that it isn't the drawing.
 
 Apart from those last three, the proofs stop at the block and the times that are noted for it. They
@@ -219,7 +219,7 @@ is painted and a timeline is written. So these are only tested:
 
 The generated blocks have 4 by 5 cells, or 7 by 6 around a wrapped object. Scripts melt the two
 examples and a block of 120 by 80, and check that everything melts and comes free. Another melts the
-beach block over two days, with `--skip-closed` and without. Nothing checks the textures, the shading
-or the falling drops. Overflow and indexes are checked at run time.
+beach block over two days, with `--skip-closed` and without. Nothing checks the textures, the
+shading or the falling drops. Overflow and indexes are checked at run time.
 
 The times haven't been compared with a real block. NOTES.md says what the model assumes.
