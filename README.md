@@ -160,62 +160,62 @@ Without `open`, nothing is left out. Without `--out`, the option does nothing.
 
 ## What's proved, and what's tested
 
-These are proved:
+These are proved of the melt:
 
 - Every cell of the original ice is counted as either still frozen or melted.
-- No object appears or is released while ice seals it in, at the start, in any step or after any
-  pickup.
-- An object is released only when no ice touches it, even at a corner, and as soon as that's true
-  and it isn't sealed in. The time that a step notes, for a release or an appearance, is its own.
-- An object appears no later than it's released, and is released no later than it's picked up. No
-  time is noted ahead of the clock, and one that has been noted never changes.
+- Just the ice that has taken in enough heat melts. Nothing leaves the scene but melted ice and
+  finds that are picked up.
+- No object appears or comes free while ice seals it in. That it appears just when the room's air
+  reaches it is only tested.
+- An object comes free only when no ice touches it, even at a corner, and as soon as that's true and
+  it isn't sealed in.
+- An object appears, comes free and is picked up in that order, or at the same moment. Each time is
+  noted as it happens, and never changes.
 - A find is picked up only with `collect: yes`, while we're open, when it has come free and no ice
-  touches it. It's picked up as soon as the search for the room's air also reaches it, together with
-  all others that qualify, and then none of it is left. That search is only tested.
-- Nothing else leaves the scene but melted ice.
-- While we're closed, heat flows as if no warm side were drawn, and all that comes from outside the
-  block is at the night's temperature. A whole step is open or closed by the clock at its start, and
-  each change of the doors is noted. Telling from the clock whether we're open is only tested.
-- A run takes no step past the time that it's given, and stops sooner only if no ice is left.
-- Before each step of melting, all that's left has a connection to the tray, even after a pickup.
-- Melting takes away just the ice whose heat has reached what it needs. Apart from that and pickups,
-  things only fall, a row at a time, and a cell moves down if and only if it has no connection.
-- Over a whole fall, what had a connection stays where it is, and all else comes straight down.
-  Neighboring cells that were drawn as one piece of ice, one object or one piece of insulation come
-  down equally far. No part of an object or of the insulation is lost in a fall.
-- In a step, each cell gains or loses only what its paths carry. A path between two cells neither
-  makes nor loses heat, and every other path brings the temperature of the room, the warm sides or
-  the night. None leads to air, to ice that has drained away or to a find that has been picked up.
-- The paths are never out of date. They're those of the block's present shape, with the settings as
-  they were drawn, and while we're open, all of the warm sides.
-- The timeline that a run prints and saves depends only on the drawing and `--until`, so
-  `--skip-closed` never changes it. The count of frames that's printed after it is only tested.
-- A run that succeeds has saved every frame at which we're open, and without `--skip-closed` the
-  others too. Each is the same picture of the same melt, with the option or without. They're
-  numbered in order from 0 with no gaps, no other frame is saved, and only later numbers are
-  removed. That an earlier run's extra frames are all removed is only tested.
+  touches it. All such finds go together, and whole, as soon as the room's air is found to reach
+  them. Finding where the air reaches is only tested.
+- Whatever has no connection to the tray falls before melting continues, even after a pickup.
+  Whatever has one stays where it is.
+- Things fall straight down, and a fall breaks no piece of ice, object or insulation.
+- Heat that passes between cells is neither made nor lost. All other heat is traded with something
+  at the temperature of the room, the warm sides or the night.
+- Heat flows by the block's present shape and the drawn settings. None goes to or from a cell of
+  air, ice that has drained away or a find that has been picked up.
+- While we're closed, all warm sides are off, and everything around the block is at the night's
+  temperature. A whole step of time is open or closed by the clock at its start, and each opening
+  and closing is noted.
+- The melt never goes past `--until`, and stops at an earlier step only if no ice is left.
+
+These are proved of the output:
+
+- The timeline that a successful run prints and saves depends only on the drawing and `--until`, so
+  `--skip-closed` never changes it.
+- The part that saves the frames, if it succeeds, has saved every one at which we're open, and
+  without `--skip-closed` the others too. Each is the same picture with the option or without.
+  They're numbered in order from 0 with no gaps, and it saves no others and removes only later
+  numbers. That a run gives that part the right folder, melt and options, and then leaves the frames
+  alone, is only tested.
 - No file is replaced or removed until the disk has said that it isn't the drawing.
 
-Apart from those last three, the proofs stop at the block and the times that are noted for it. They
-cover the calls that return, and they share with the code its rule for which cell holds which, its
-figure for the heat of melting, the length of a step, the frames' moments and names, and how a frame
-is painted and a timeline is written. So these are only tested:
+The proofs don't rule out a crash. They also take some of the program's own answers on trust, such
+as which cell holds which, whether we're open, and how a frame is painted or a timeline is written.
+So these are only tested:
 
 | What | How |
 |-|-|
-| Which paths there are, how fast each material and surface passes heat, and the temperature that a cell's heat gives it | Against a plain version with its own figures, on generated blocks, materials and warm sides, in each shape of a melt |
-| The heat of melting, and the length of a step | Against times and amounts worked out by hand |
+| What each cell trades heat with, how fast each material and surface passes heat, and the temperature that a cell's heat gives it | Against a plain version with its own figures, on generated blocks, materials and warm sides, in each shape of a melt |
+| The heat of melting, the ice's starting temperature, and the length of a step | Against times and amounts worked out by hand |
 | That nothing gets warmer or colder than its surroundings, and that a melt in a warm room ends | On generated blocks. The length of a step is also tried for every cell size and pair of materials |
 | Which cell holds which, when the room's air reaches an object, and that a run notes only what its steps do | Against plain versions, on generated blocks, all through a melt |
 | When we're open, and the day and clock | By examples at each boundary, and against a plain clock with generated hours, through whole melts with their pickups |
 | That the frames and the timeline tell the same story | One drawing's saved frames are read back from their pixels. Their captions, lanes, ice and water are compared with the printed timeline. So are the captions of a pearl in an oyster and of the two days above, and the closed stretches of another drawing |
-| That `--skip-closed` leaves out just the frames whose heading says CLOSED | By reading the headings back, with generated hours, and comparing the files with those of a run without it |
+| That `--skip-closed` leaves out just the frames whose heading says CLOSED, and its "Frames:" line | By reading the headings back, with generated hours, and comparing the files with those of a run without it |
 | That signs are shown as themselves | Each is read back from a title and a lane |
 | The objects' colors and frost, and the heaters and their glow | By reading colors back, with generated warm sides for the heaters and the glow, open and closed |
 | That the twelve colors are easy to tell apart | By measuring each against the others, the ice and the foam, for normal color vision |
 | That the middle of each cell is painted as what's in it | On generated blocks and scales, all through a melt |
 | That a timeline is only ever beside all of its own frames | With simulated kills, power cuts and disk faults, and with two runs at once |
-| Reading the drawing, the timeline's text, the options and the saved files | By examples, and on damaged drawings |
+| Reading the drawing and the options, the timeline's text, the frames' moments, the files' names, and that an earlier run's extra frames are all removed | By examples, and on damaged drawings |
 
 The generated blocks have 4 by 5 cells, or 7 by 6 around a wrapped object. Scripts melt the two
 examples and a block of 120 by 80, and check that everything melts and comes free. Another melts the
