@@ -59,3 +59,73 @@ These follow README.md and NOTES.md, but could hurt a user. "Two days" is README
 9. **Cold hours take as long to work out as warm ones, and nothing is printed meanwhile.** A block
    of 120 by 80 cells of 1 mm, set out at closing with `night: -18 C`, took two and a half minutes
    on a busy machine. One of 20 by 20 in `room: -1 C` took 40 s to say that nothing melts.
+
+## 2027-01-07, a second look
+
+No new bug was found. The code hasn't changed, so the two above are still open.
+
+### What was tried
+
+The first review compared small drawings with a model of the rules. This one compared the program
+with itself, on drawings that mean the same, and looked at the pictures.
+
+- 300 random blocks of up to 24 by 16 cells, with hollows, foam, warm sides, hours and pickups. Each
+  was mirrored, given more air and tray, dropped from a height, given its settings in reverse, and
+  moved round the clock to start before midnight. No elapsed time changed.
+- Both examples, README.md's two drawings and 100 random blocks, each drawn again in smaller cells.
+- Frames seen by eye: falls, wrapped finds, dark colors, pickups and a melt of 31 days. No accented
+  Latin letter that was tried in a title became a question mark.
+- Names that look like colors, comments or settings, text as it's pasted from a document, other line
+  endings, and comments inside the picture.
+- An `--out` folder that holds names like a frame's, names that aren't UTF-8, hard links, or a
+  folder or a pipe with a frame's name. A drawing fed in from that folder's timeline.txt, a limit on
+  a file's size, and Ctrl-C. No drawing or unrelated file was lost.
+- 60 finds in a block of 120 by 80 (15 s, against 11 s for one), and wide margins of air.
+
+For whoever fixes bug 2: `--out new/../show` is refused too, unless `new` exists. That may be fair,
+but the message is "access is denied", and names package.stet.
+
+### For the owner to decide
+
+Nothing in SPEC.md, README.md or NOTES.md rules these out, but they could hurt a user.
+
+1. **With large cells and a freezing night, a block may never melt.** A cell keeps its water until
+   all of it has melted, so the night freezes the day's melt again. This block is 0% melted after a
+   year (`--until 8760h`). The same block in cells of 10 mm, 5 mm or 2 mm is gone on day 4. Should
+   there be a warning, or advice on the size of a cell?
+
+       cell: 20 mm
+       open: 10:00 to 12:00
+       night: -5 C
+       C: metal Coin
+       picture:
+       ###
+       #C#
+       ###
+       ===
+
+2. **The size of a cell can change the order, which NOTES.md says to trust more than the clock.** In
+   the beach block, the key appears 6 minutes before the marble comes free. With each cell drawn as
+   3 by 3 cells of 1 mm, it appears 10 minutes after. In 3 of the 100 random blocks, two finds came
+   free in the other order at 5 mm than at 10 mm. README.md's first drawing melts in 4:50:45, and in
+   7:04:38 at 1 mm. Should README.md say that close events may swap?
+3. **Staff pick a find up through a hole that's too small for it.** With `cell: 10 mm` and
+   `collect: yes`, this coin, 3 cm by 2, is picked up at 0:00:00 through a shaft of 1 cm. A ship is
+   taken out of its bottle in the same way.
+
+       #####.#####
+       #####.#####
+       ##.......##
+       ##..CCC..##
+       ##..CCC..##
+       ===========
+
+4. **A run that's stopped leaves two time-lapses spliced together.** Ctrl-C, while the arch was being
+   saved over the beach block, left 21 frames of one and 39 of the other, of two sizes and with no
+   gap. The only sign is that timeline.txt is missing, which a video tool won't notice.
+5. **A name that starts with `#` is read as a color.** `C: stone #204518 Ammonite` loses its catalog
+   number without a word, and `C: wood #2 pencil` is refused. Giving a color first gets round it.
+6. **Pasted text can be refused with a message that it seems to meet.** `room: 21 °C` with a no-break
+   space, and `ice: −15 C` with a typeset minus, both get "expected a whole number from -200 C to…".
+7. **A black find's lane looks empty.** With `#000000` or `#202020`, as for a shark's tooth, its
+   square and its stretch of color can hardly be seen on the dark panel.
