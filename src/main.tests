@@ -863,7 +863,7 @@ test "a shorter run removes the frames that are left over, and nothing else" wit
 
 // The frames that a folder holds, which have to be numbered with no gaps.
 fn frames_in(folder: Str) -> List<List<u8>> {
-  slots = List.filled_by(30, number => read_file_bytes("{folder}/{frame_name(number)}"))
+  slots = List.filled_by(70, number => read_file_bytes("{folder}/{frame_name(number)}"))
   frames = slots.filter_map(slot => slot)
   expect slots[..frames.size].all(slot => slot is not none)
   frames
@@ -946,6 +946,98 @@ test "after an early start, the first frame that's saved is the first that's ope
     Cockle is still held by the ice.
     Seen by visitors: appearances 2 of 2, releases 0 of 0.
     Cells of ice: 42 at the start, 27 melted, 15 still frozen.
+    Frames: 3 saved, 2 left out.
+
+    """
+}
+
+// The block of `two_days`, with another title and other settings for the start and the night.
+fn like_two_days(title: Str, settings: Str = "") -> Text {
+  two_days.replace("Two days", title).replace("night: -5 C", settings)
+}
+
+const warm_night_timeline = """
+  A warm night
+
+     Time        Clock  Melted  What happens
+  1:59:40  Day 1 11:59     21%  Cockle appears
+  2:06:10  Day 1 12:06     28%  Coin appears
+  3:49:40  Day 1 13:49     78%  Coin comes free
+  3:49:40  Day 1 13:49     78%  Coin is picked up
+  4:00:00  Day 1 14:00     83%  The doors close
+  5:01:05  Day 1 15:01    100%  Cockle comes free (closed)
+  5:01:05  Day 1 15:01    100%  The last of the ice melts
+
+  Cockle has not been picked up.
+  Seen by visitors: appearances 2 of 2, releases 1 of 2.
+  Cells of ice: 42 at the start, 42 melted, 0 still frozen.
+
+  """
+
+test "the last frame is saved when the ice goes after closing time" with scenarios {
+  kept = [0, 1, 2, 3, 4, 5, 6, 7, 8, 11]
+  expect printed_when_skipping(like_two_days("A warm night"), "--frames 12", kept)
+    == "{warm_night_timeline}Frames: 10 saved, 2 left out.\n"
+}
+
+test "a block that melts before we open still gets its last frame" with scenarios {
+  drawn = like_two_days("A late start", "start: 18:00")
+  expect printed_when_skipping(drawn, "", kept: [59]) == """
+    A late start
+
+       Time        Clock  Melted  What happens
+    2:20:45  Day 1 20:20     16%  Cockle appears (closed)
+    4:14:45  Day 1 22:14     61%  Coin appears (closed)
+    6:19:55  Day 2 00:19     97%  Cockle comes free (closed)
+    6:32:25  Day 2 00:32    100%  Coin comes free (closed)
+    6:32:25  Day 2 00:32    100%  The last of the ice melts
+
+    Coin has not been picked up.
+    Cockle has not been picked up.
+    Seen by visitors: appearances 0 of 2, releases 0 of 2.
+    Cells of ice: 42 at the start, 42 melted, 0 still frozen.
+    Frames: 1 saved, 59 left out.
+
+    """
+}
+
+test "the last frame is saved when time is up after closing time" with scenarios {
+  expect printed_when_skipping(two_days, "--frames 7 --until 6h", kept: [0, 1, 2, 3, 6]) == """
+    Two days
+
+       Time        Clock  Melted  What happens
+    1:59:40  Day 1 11:59     21%  Cockle appears
+    2:06:10  Day 1 12:06     28%  Coin appears
+    3:49:40  Day 1 13:49     78%  Coin comes free
+    3:49:40  Day 1 13:49     78%  Coin is picked up
+    4:00:00  Day 1 14:00     83%  The doors close
+    6:00:00  Day 1 16:00     83%  Time is up
+
+    Cockle is still held by the ice.
+    Seen by visitors: appearances 2 of 2, releases 1 of 1.
+    Cells of ice: 42 at the start, 35 melted, 7 still frozen.
+    Frames: 5 saved, 2 left out.
+
+    """
+}
+
+test "a closed first frame is left out, though a closed last one is saved" with scenarios {
+  drawn = like_two_days("An early start", "start: 7:00\nnight: -5 C")
+  expect printed_when_skipping(drawn, "--frames 5 --until 8h", kept: [2, 3, 4]) == """
+    An early start
+
+       Time        Clock  Melted  What happens
+    3:00:00  Day 1 10:00      0%  The doors open
+    4:47:35  Day 1 11:47     21%  Cockle appears
+    4:54:05  Day 1 11:54     28%  Coin appears
+    6:37:25  Day 1 13:37     78%  Coin comes free
+    6:37:25  Day 1 13:37     78%  Coin is picked up
+    7:00:00  Day 1 14:00     85%  The doors close
+    8:00:00  Day 1 15:00     85%  Time is up
+
+    Cockle is still held by the ice.
+    Seen by visitors: appearances 2 of 2, releases 1 of 1.
+    Cells of ice: 42 at the start, 36 melted, 6 still frozen.
     Frames: 3 saved, 2 left out.
 
     """

@@ -24,3 +24,11 @@ for number in $(seq 0 25); do
   was=$((number < 15 ? number : number + 34))
   cmp "$(printf 'lobby/frame-%04d.ppm' "$number")" "$(printf 'show/frame-%04d.ppm' "$was")"
 done
+
+# With a warm night, the last of the ice goes after closing time, and the time-lapse still shows it.
+echo 'open: 10:00 to 17:00' | cat - "$(dirname "$0")"/../examples/beach.txt > drawing
+"$PROGRAM" drawing --out show --frames 2 > printed
+"$PROGRAM" drawing --out lobby --skip-closed > counted
+echo 'Frames: 31 saved, 29 left out.' | cat printed - | cmp - counted
+test "$(($(ls lobby | wc -l)))" = 32
+cmp lobby/frame-0030.ppm show/frame-0001.ppm
