@@ -71,6 +71,11 @@ fn save_frames(folder: Path, drawn: Drawing, outcome: Exhibit, options: Options)
       and io.save.calls.size == result
   }
 
+  // Whatever is left out, the time-lapse has its ending.
+  claim if succeeds {
+    has_saved_ending(folder, drawn, outcome.block.elapsed, options, result - 1)
+  }
+
   // Only frames that are numbered after those are removed.
   claim before io.remove(file, _) {
     any number in wanted_before(drawn, outcome.block.elapsed, options, options.frames)..10_000 {
@@ -86,6 +91,7 @@ fn save_frames(folder: Path, drawn: Drawing, outcome: Exhibit, options: Options)
     invariant has_saved_wanted(folder, drawn, total, options, number)
     invariant saved == wanted_before(drawn, total, options, number)
     invariant io.save.calls.size == saved
+    invariant number < options.frames or has_saved_ending(folder, drawn, total, options, saved - 1)
 
     replay.run_until(frame_time(total, number, options.frames))
     if options.skip_closed and not replay.block.is_open { continue }

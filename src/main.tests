@@ -1153,11 +1153,8 @@ test "an opening inside one step gets no rows, and no frames" with scenarios {
 fn time_of_day(minutes: Int) -> Text { "{minutes / 60}:{(minutes % 60).zero_pad(2)}" }
 
 // A cold night can hold this melt over until the next day.
-test "with any hours, just the frames whose heading says CLOSED are left out" (
-  hours: Hours,
-  until_minutes: u16,
-) with scenarios {
-  drawn = """
+fn coin_with(hours: Hours) -> Text {
+  """
     cell: 100 mm
     open: {time_of_day(hours.opens)} to {time_of_day(hours.closes)}
     start: {time_of_day(hours.start)}
@@ -1168,6 +1165,13 @@ test "with any hours, just the frames whose heading says CLOSED are left out" (
     >#C#
     ====
     """
+}
+
+test "with any hours, just the frames whose heading says CLOSED are left out" (
+  hours: Hours,
+  until_minutes: u16,
+) with scenarios {
+  drawn = coin_with(hours)
   options = "--frames 4 --scale 1 --until {until_minutes}m"
   var printed = "", kept = List<Int>()
   with_tool(() => {
@@ -1180,6 +1184,28 @@ test "with any hours, just the frames whose heading says CLOSED are left out" (
 
   expect printed_when_skipping(drawn, options, kept)
     == "{printed}Frames: {kept.size} saved, {4 - kept.size} left out.\n"
+}
+
+type FewFrames = Int where 2 <= it <= 4
+
+test "with any hours and options, the time-lapse ends on the moment that the timeline does" (
+  hours: Hours,
+  until_minutes: u16,
+  frames: FewFrames,
+  skips_closed: Bool,
+) with scenarios {
+  with_tool(() => {
+    write_file("drawing", coin_with(hours))
+    command = "drawing --out show --frames {frames} --scale 1 --until {until_minutes}m"
+    printed = run_command(if skips_closed { "{command} --skip-closed" } else { command }).stdout
+    ending = printed.lines().last_where(line => line.contains("%")) else panic("there's no row")
+    [_, _, day, clock, melted, ..] = ending.words().list() else panic("a row has four columns")
+
+    saved = frames_in("show")
+    expect not saved.is_empty()
+    heading = Picture(saved[saved.size - 1]).captions()[0]
+    expect heading.ends_with(" {melted} melted day {day} {clock}")
+  })
 }
 
 test "an earlier run's frames don't follow those that --skip-closed saves, even if it saves none"

@@ -25,6 +25,22 @@ spec fn has_saved_wanted(
   }
 }
 
+// Whether the latest file to be saved is frame `place`, and shows the last of the frames' moments.
+spec fn has_saved_ending(
+  folder: Path,
+  drawn: Drawing,
+  total: Duration,
+  options: Options,
+  place: Int,
+) -> Bool {
+  last io.save(file, bytes, _) returned _
+    and 0 <= place < options.frames
+    and file == frame_file(folder, place)
+    and melt_at(drawn, total, options.frames, options.frames - 1) is some(melt)
+    and picture_of(drawn, melt, total, options.scale) is some(picture)
+    and bytes == picture
+}
+
 // This is the only say that `--skip-closed` has.
 spec fn is_wanted(melt: Exhibit, options: Options) -> Bool {
   is_open_at(melt.block.hours, melt.block.elapsed) or not options.skip_closed
