@@ -22,7 +22,8 @@ None.
 11. No warm side gives heat while we're closed.
 12. `--skip-closed` never changes the melt or its timeline.
 13. Every frame at which we're open is saved, as the very picture that it would be without
-    `--skip-closed`.
+    `--skip-closed`. So is the last frame, open or closed.
+14. A finished time-lapse ends on the moment at which its timeline ends.
 
 ## Other rules
 - Ice at a corner touches an object. One that lies loose on top of the block isn't released yet.
@@ -56,9 +57,8 @@ None.
 - A drawing with no ice, or with an object that's missing or in several parts, is refused.
 - `--frames` is from 2 to 10,000. timeline.txt is removed first and saved last, so a run that fails
   while it's saving frames leaves none.
-- `--skip-closed` goes by a frame's heading, and so by the last whole step before its moment. The
-  first and last frames are left out like any other. If all are, the run still succeeds: it saves
-  timeline.txt, removes an earlier run's frames and says "0 saved".
+- `--skip-closed` goes by a frame's heading, and so by the last whole step before its moment. Only
+  the last frame is spared, even if those before it show the same moment.
 - Runs that save to the same folder take turns, unless its disk has no locks.
 - Every frame's lanes show the closed stretches of the whole run, even those still to come. They
   begin and end where the timeline's doors do, to a pixel, so a very short one may not show.

@@ -11,7 +11,7 @@ first appears and when it comes free, and saves the melt as a time-lapse of PPM 
 |-|-|
 | `--out FOLDER` | Save frame-0000.ppm and so on, and timeline.txt. An earlier run's frames there are replaced or removed. |
 | `--frames N` | How many frames, evenly spaced from the start to the end. The default is 60, of about 1.6 MB each. |
-| `--skip-closed` | Leave out the frames at which we're closed. See "The visitors' day", below. |
+| `--skip-closed` | Leave out the frames at which we're closed, except the last. See "The visitors' day", below. |
 | `--scale N` | Pixels for each cell, from 1 to 32. By default the scene fits in 800 by 480. |
 | `--until TIME` | Stop after this long, as in `8h30m`, even if there's ice left. The default is a week. |
 
@@ -150,9 +150,11 @@ Its timeline is:
   from the scene, and its lane says TAKEN and when.
 
 To leave the nights out of the time-lapse, add `--skip-closed`. The frames' moments are still spaced
-by `--frames`, and those whose heading would say CLOSED are left out. The rest are the same
-pictures, numbered from frame-0000.ppm with no gaps. One more line is printed after the timeline,
-and isn't in timeline.txt. For the two days above, with `--frames 12`, it's:
+by `--frames`, and those whose heading would say CLOSED are left out. The last frame is always
+saved, even if it says CLOSED or `--until` ended the run, so the time-lapse ends where the timeline
+does. The saved frames are the same pictures, numbered from frame-0000.ppm with no gaps. One more
+line is printed after the timeline, and isn't in timeline.txt. For the two days above, with
+`--frames 12`, it's:
 
     Frames: 3 saved, 9 left out.
 
@@ -190,11 +192,11 @@ These are proved of the output:
 
 - The timeline that a successful run prints and saves depends only on the drawing and `--until`, so
   `--skip-closed` never changes it.
-- The part that saves the frames, if it succeeds, has saved every one at which we're open, and
-  without `--skip-closed` the others too. Each is the same picture with the option or without.
-  They're numbered in order from 0 with no gaps, and it saves no others and removes only later
-  numbers. That a run gives that part the right folder, melt and options, and then leaves the frames
-  alone, is only tested.
+- The part that saves the frames, if it succeeds, has saved every one at which we're open and the
+  last one, and without `--skip-closed` the others too. Each is the same picture with the option or
+  without. They're numbered in order from 0 with no gaps, and it saves no others and removes only
+  later numbers. That a run gives that part the right folder, melt and options, and then leaves the
+  frames alone, is only tested.
 - No file is replaced or removed until the disk has said that it isn't the drawing.
 
 The proofs don't rule out a crash. They also take some of the program's own answers on trust, such
@@ -209,7 +211,8 @@ So these are only tested:
 | Which cell holds which, when the room's air reaches an object, and that a run notes only what its steps do | Against plain versions, on generated blocks, all through a melt |
 | When we're open, and the day and clock | By examples at each boundary, and against a plain clock with generated hours, through whole melts with their pickups |
 | That the frames and the timeline tell the same story | One drawing's saved frames are read back from their pixels. Their captions, lanes, ice and water are compared with the printed timeline. So are the captions of a pearl in an oyster and of the two days above, and the closed stretches of another drawing |
-| That `--skip-closed` leaves out just the frames whose heading says CLOSED, and its "Frames:" line | By reading the headings back, with generated hours, and comparing the files with those of a run without it |
+| That the last frame's moment is the one at which the timeline ends | By reading its heading back, with generated hours and options |
+| That `--skip-closed` leaves out just the frames before the last whose heading says CLOSED, and its "Frames:" line | By reading the headings back, with generated hours, and comparing the files with those of a run without it |
 | That signs are shown as themselves | Each is read back from a title and a lane |
 | The objects' colors and frost, and the heaters and their glow | By reading colors back, with generated warm sides for the heaters and the glow, open and closed |
 | That the twelve colors are easy to tell apart | By measuring each against the others, the ice and the foam, for normal color vision |
@@ -219,7 +222,7 @@ So these are only tested:
 
 The generated blocks have 4 by 5 cells, or 7 by 6 around a wrapped object. Scripts melt the two
 examples and a block of 120 by 80, and check that everything melts and comes free. Another melts the
-beach block over two days, with `--skip-closed` and without. Nothing checks the textures, the
+beach block by the visitors' day, with `--skip-closed` and without. Nothing checks the textures, the
 shading or the falling drops. Overflow and indexes are checked at run time.
 
 The times haven't been compared with a real block. NOTES.md says what the model assumes.

@@ -20,7 +20,7 @@ data Options {
   drawing: cli.File,
   out: cli.File?,           // save the frames and timeline.txt in this folder
   frames: FrameCount = 60,  // how many frames, evenly spaced from the start to the end
-  skip_closed: Bool,        // leave out the frames at which we're closed
+  skip_closed: Bool,        // leave out the frames at which we're closed, except the last
   scale: frame.Scale?,      // pixels for each cell, in place of what fits in 800 by 480
   until: TimeLimit = 168h,  // stop after this long, even if there's ice left
 }
@@ -94,7 +94,8 @@ fn save_frames(folder: Path, drawn: Drawing, outcome: Exhibit, options: Options)
     invariant number < options.frames or has_saved_ending(folder, drawn, total, options, saved - 1)
 
     replay.run_until(frame_time(total, number, options.frames))
-    if options.skip_closed and not replay.block.is_open { continue }
+    is_last = number == options.frames - 1
+    if options.skip_closed and not replay.block.is_open and not is_last { continue }
 
     picture = frame.render(drawn, replay, total, scale)
     file: Path = "{folder}/{frame_name(saved)}"

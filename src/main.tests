@@ -1139,14 +1139,14 @@ test "a night inside one step gets no rows, and costs no frames" with scenarios 
 }
 
 // The second frame is due at 10:00:20, in a step that began at 9:57.
-test "an opening inside one step gets no rows, and no frames" with scenarios {
+test "an opening inside one step gets no rows, and no frame of its own" with scenarios {
   drawn = "cell: 100 mm\nopen: 10:00 to 10:01\nstart: 9:57\npicture:\n#\n="
-  expect printed_when_skipping(drawn, "--frames 6 --until 1000s", kept: []).lines()[3..] == [
+  expect printed_when_skipping(drawn, "--frames 6 --until 1000s", kept: [5]).lines()[3..] == [
     "0:16:40  Day 1 10:13      0%  Time is up",
     "",
     "Seen by visitors: appearances 0 of 0, releases 0 of 0.",
     "Cells of ice: 1 at the start, 0 melted, 1 still frozen.",
-    "Frames: 0 saved, 6 left out.",
+    "Frames: 1 saved, 5 left out.",
   ]
 }
 
@@ -1167,7 +1167,7 @@ fn coin_with(hours: Hours) -> Text {
     """
 }
 
-test "with any hours, just the frames whose heading says CLOSED are left out" (
+test "with any hours, just the frames whose heading says CLOSED are left out, except the last" (
   hours: Hours,
   until_minutes: u16,
 ) with scenarios {
@@ -1178,7 +1178,8 @@ test "with any hours, just the frames whose heading says CLOSED are left out" (
     write_file("drawing", drawn)
     printed = run_command("drawing --out show {options}").stdout
     for number in 0..4 {
-      if not saved_picture(number).captions()[0].contains("closed") { kept.push(number) }
+      is_closed = saved_picture(number).captions()[0].contains("closed")
+      if not is_closed or number == 3 { kept.push(number) }
     }
   })
 
@@ -1208,9 +1209,9 @@ test "with any hours and options, the time-lapse ends on the moment that the tim
   })
 }
 
-test "an earlier run's frames don't follow those that --skip-closed saves, even if it saves none"
+test "an earlier run's frames don't follow those that --skip-closed saves, even if it saves one"
     with scenarios {
-  (start, saved) = each(("10:00", 2), ("7:00", 0))
+  (start, saved) = each(("10:00", 3), ("7:00", 1))
   with_tool(() => {
     write_file("days", "cell: 20 mm\nopen: 10:00 to 10:30\nstart: {start}\npicture:\n#\n=")
     command = "days --out show --frames 4 --scale 1 --until 1h"

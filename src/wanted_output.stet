@@ -13,7 +13,7 @@ spec fn has_saved_wanted(
 ) -> Bool {
   every number in 0..end {
     melt_at(drawn, total, options.frames, number) is some(melt)
-      and if is_wanted(melt, options) {
+      and if is_wanted(melt, number, options) {
         place = wanted_before(drawn, total, options, number)
         any io.save(file, bytes, _) returned _ {
           0 <= place <= number
@@ -42,8 +42,10 @@ spec fn has_saved_ending(
 }
 
 // This is the only say that `--skip-closed` has.
-spec fn is_wanted(melt: Exhibit, options: Options) -> Bool {
-  is_open_at(melt.block.hours, melt.block.elapsed) or not options.skip_closed
+spec fn is_wanted(melt: Exhibit, number: Int, options: Options) -> Bool {
+  is_open_at(melt.block.hours, melt.block.elapsed)
+    or number == options.frames - 1
+    or not options.skip_closed
 }
 
 spec fn wanted_before(drawn: Drawing, total: Duration, options: Options, end: Int) -> Int {
@@ -51,7 +53,7 @@ spec fn wanted_before(drawn: Drawing, total: Duration, options: Options, end: In
 
   earlier = wanted_before(drawn, total, options, end - 1)
   melt = melt_at(drawn, total, options.frames, end - 1) else return earlier
-  if is_wanted(melt, options) { earlier + 1 } else { earlier }
+  if is_wanted(melt, end - 1, options) { earlier + 1 } else { earlier }
 }
 
 // The melt at the moment of one of `count` frames. Before the first, it's the block as it's set
