@@ -1289,6 +1289,24 @@ test "so it is when frames are left out" with scenarios {
   })
 }
 
+test "Ctrl-C leaves the first few new frames, and none of the earlier run's after them"
+    with scenarios {
+  with_tool(() => {
+    options = "--frames 20 --scale 1 --until 2h"
+    expect run_command("trio --out show {options}").exit_code == 0
+    expect run_command("pair --out whole {options}").exit_code == 0
+    whole = frames_in("whole")
+
+    process = start_command("pair --out show {options}")
+    while saved_frame(2) != whole[2] and process.exit_code() is none { wait(5ms) }
+    process.signal(:int)
+    expect process.wait_for_exit(1m) == 130
+    left = frames_in("show")
+    expect 3 <= left.size < 20
+    expect left == whole[..left.size] and read_file("show/timeline.txt") is none
+  })
+}
+
 test "a run that starts while another is saving doesn't mix their frames" with scenarios {
   with_tool(() => {
     slow_run = "trio --out show --frames 20 --scale 1 --until 2h"
