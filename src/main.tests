@@ -1289,6 +1289,27 @@ test "so it is when frames are left out" with scenarios {
   })
 }
 
+// Whether the folder's frames are the first few of one of `wholes`, which may be none or all.
+fn has_start_of_one(wholes: [List<List<u8>?>]) -> Bool {
+  frames = copy saved_files()[1..]
+  count = frames.count(file => file is not none)
+  wholes.any(whole => whole[1..][..count] == frames[..count])
+    and frames[count..].all(file => file is none)
+}
+
+test "however a run ends, the folder's frames are all from one run, with no gaps" with scenarios {
+  (earlier, later) = each((long_run, short_run), (short_run, long_run), (long_run, skipping_run))
+  with_tool(() => {
+    write_file("early", early)
+    wholes = whole_time_lapses([later, earlier])
+    _ = simulate(() => run_command(later))
+    expect has_start_of_one(wholes)
+    power_loss()
+    expect has_start_of_one(wholes)
+    expect read_file("show/timeline.txt") is none or wholes.has(saved_files())
+  })
+}
+
 test "Ctrl-C leaves the first few new frames, and none of the earlier run's after them"
     with scenarios {
   with_tool(() => {
