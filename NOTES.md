@@ -24,6 +24,7 @@ None.
 13. Every frame at which we're open is saved, as the very picture that it would be without
     `--skip-closed`. So is the last frame, open or closed.
 14. A finished time-lapse ends on the moment at which its timeline ends.
+15. However a run ends, a folder's frames are all from one run, and numbered from 0000 with no gaps.
 
 ## Other rules
 - Ice at a corner touches an object. One that lies loose on top of the block isn't released yet.
@@ -55,11 +56,13 @@ None.
 - Temperatures are whole degrees from -200 C to 200 C, and the ice starts at 0 C or below.
 - All metal conducts as stainless steel does.
 - A drawing with no ice, or with an object that's missing or in several parts, is refused.
-- `--frames` is from 2 to 10,000. timeline.txt is removed first and saved last, so a run that fails
-  while it's saving frames leaves none.
+- `--frames` is from 2 to 10,000.
+- An earlier run's files are removed before any new one is saved, even if they're read-only, so new
+  frames don't take the old ones' permissions. If one of them is the drawing, none is removed.
 - `--skip-closed` goes by a frame's heading, and so by the last whole step before its moment. Only
   the last frame is spared, even if those before it show the same moment.
-- Runs that save to the same folder take turns, unless its disk has no locks.
+- Runs that save to the same folder take turns, unless its disk has no locks. There, two runs at
+  once can mix their frames.
 - Every frame's lanes show the closed stretches of the whole run, even those still to come. They
   begin and end where the timeline's doors do, to a pixel, so a very short one may not show.
 - A frame is at least 640 pixels wide, or 760 with `open`, to leave room for CLOSED and the day.

@@ -9,7 +9,7 @@ first appears and when it comes free, and saves the melt as a time-lapse of PPM 
 
 | Option | Meaning |
 |-|-|
-| `--out FOLDER` | Save frame-0000.ppm and so on, and timeline.txt. An earlier run's frames there are replaced or removed. |
+| `--out FOLDER` | Save frame-0000.ppm and so on, and timeline.txt. An earlier run's are removed first. |
 | `--frames N` | How many frames, evenly spaced from the start to the end. The default is 60, of about 1.6 MB each. |
 | `--skip-closed` | Leave out the frames at which we're closed, except the last. See "The visitors' day", below. |
 | `--scale N` | Pixels for each cell, from 1 to 32. By default the scene fits in 800 by 480. |
@@ -17,6 +17,9 @@ first appears and when it comes free, and saves the melt as a time-lapse of PPM 
 
 It exits with 1 for a mistake in the drawing, 2 for a wrong option or a drawing that can't be read,
 and 3 if the output can't be saved.
+
+A run that's stopped, even by a kill, a full disk or a power cut, leaves the first few frames of one
+run, or none. timeline.txt is there only beside all of its own frames.
 
 ## A drawing
 
@@ -194,9 +197,11 @@ These are proved of the output:
   `--skip-closed` never changes it.
 - The part that saves the frames, if it succeeds, has saved every one at which we're open and the
   last one, and without `--skip-closed` the others too. Each is the same picture with the option or
-  without. They're numbered in order from 0 with no gaps, and it saves no others and removes only
-  later numbers. That a run gives that part the right folder, melt and options, and then leaves the
-  frames alone, is only tested.
+  without. They're numbered in order from 0 with no gaps, and it saves no others and removes nothing.
+  That a run gives that part the right folder, melt and options, and then leaves the frames alone, is
+  only tested.
+- The part that clears the folder removes only frames and timeline.txt, and has finished before
+  anything is saved. That it removes them all, and from the last frame down, is only tested.
 - No file is replaced or removed until the disk has said that it isn't the drawing.
 
 The proofs don't rule out a crash. They also take some of the program's own answers on trust, such
@@ -217,8 +222,8 @@ So these are only tested:
 | The objects' colors and frost, and the heaters and their glow | By reading colors back, with generated warm sides for the heaters and the glow, open and closed |
 | That the twelve colors are easy to tell apart | By measuring each against the others, the ice and the foam, for normal color vision |
 | That the middle of each cell is painted as what's in it | On generated blocks and scales, all through a melt |
-| That a timeline is only ever beside all of its own frames | With simulated kills, power cuts and disk faults, and with two runs at once |
-| Reading the drawing and the options, the timeline's text, the frames' moments, the files' names, and that an earlier run's extra frames are all removed | By examples, and on damaged drawings |
+| That a folder's frames are all from one run, with no gaps, and that a timeline is only ever beside all of its own | With simulated kills, power cuts and disk faults, and with two runs at once |
+| Reading the drawing and the options, the timeline's text, the frames' moments and the files' names | By examples, and on damaged drawings |
 
 The generated blocks have 4 by 5 cells, or 7 by 6 around a wrapped object. Scripts melt the two
 examples and a block of 120 by 80, and check that everything melts and comes free. Another melts the

@@ -61,6 +61,31 @@ fn spare_drawing(file: Path, options: Options) {
   }
 }
 
+// Removes an earlier run's timeline, and then its frames from the last to the first. Each removal
+// is durable before the next begins, so wherever this stops, the frames that are left have no gap.
+fn remove_time_lapse(folder: Path, options: Options) {
+  // It removes nothing else, and never the drawing.
+  claim before io.remove(file, _) { is_output_file(folder, file) }
+  claim before io.remove(file, _) { io.is_same_file(options.drawing.path(), file) returned false }
+
+  // Names are listed in order, and so the numbers are.
+  numbers = io.list_names(folder).filter_map(name => frame_number(name))
+  timeline_file: Path = "{folder}/timeline.txt"
+
+  // A run that's refused for the drawing's sake leaves everything as it was.
+  spare_drawing(timeline_file, options)
+  for at, number in numbers {
+    invariant every checked in numbers[..at] {
+      io.is_same_file(options.drawing.path(), frame_file(folder, checked)) returned false
+    }
+
+    spare_drawing("{folder}/{frame_name(number)}", options)
+  }
+
+  io.remove(timeline_file)
+  for number in reverse numbers { io.remove("{folder}/{frame_name(number)}") }
+}
+
 // The frames can't be spaced until it's known when the melt ends, so this melts the block again.
 // Returns how many it saved.
 fn save_frames(folder: Path, drawn: Drawing, outcome: Exhibit, options: Options) -> Size {
@@ -76,12 +101,7 @@ fn save_frames(folder: Path, drawn: Drawing, outcome: Exhibit, options: Options)
     has_saved_ending(folder, drawn, outcome.block.elapsed, options, result - 1)
   }
 
-  // Only frames that are numbered after those are removed.
-  claim before io.remove(file, _) {
-    any number in wanted_before(drawn, outcome.block.elapsed, options, options.frames)..10_000 {
-      number >= 0 and file == frame_file(folder, number)
-    }
-  }
+  claim io.remove never called
 
   scale = options.scale else frame.fitting_scale(drawn)
   total = outcome.block.elapsed
@@ -104,15 +124,6 @@ fn save_frames(folder: Path, drawn: Drawing, outcome: Exhibit, options: Options)
     saved += 1
   }
 
-  // The last frames of an earlier, longer run would end up in this one's video.
-  for name in io.list_names(folder) {
-    if frame_number(name) is some(number) and number >= saved {
-      file: Path = "{folder}/{name}"
-      spare_drawing(file, options)
-      io.remove(file)
-    }
-  }
-
   saved
 }
 
@@ -124,13 +135,15 @@ fn wait_for_turn(folder: Path) -> io.Lock? {
 // The timeline goes first and comes back last, so a folder that has one holds a whole time-lapse.
 // Returns how many frames it saved.
 fn save_all(folder: Path, drawn: Drawing, outcome: Exhibit, options: Options) -> Size {
-  timeline_file: Path = "{folder}/timeline.txt"
+  // Nothing is saved until the earlier run's files have gone, and nothing is removed after that.
+  claim before io.save(_, _, _) { remove_time_lapse(folder, options) returned _ }
+  claim before io.remove(_, _) { io.save never called }
+
   io.make_folders(folder)
   _turn = wait_for_turn(folder)
-  spare_drawing(timeline_file, options)
-  io.remove(timeline_file)
+  remove_time_lapse(folder, options)
   saved = save_frames(folder, drawn, outcome, options)
-  io.save(timeline_file, timeline.report(drawn, outcome))
+  io.save("{folder}/timeline.txt", timeline.report(drawn, outcome))
   saved
 }
 

@@ -1366,6 +1366,18 @@ test "the drawing is never saved over" with scenarios {
   })
 }
 
+test "a run that's refused for the drawing's sake leaves the earlier time-lapse as it was"
+    with scenarios {
+  name = each("timeline.txt", "frame-0000.ppm", "frame-0001.ppm", "frame-0003.ppm")
+  with_tool(() => {
+    expect run_command(long_run).exit_code == 0
+    write_file("show/{name}", pair)
+    before = saved_files()
+    expect run_command("show/{name} --out show --frames 2 --scale 1").exit_code == 3
+    expect saved_files() == before and read_file("show/{name}") == pair
+  })
+}
+
 test "nor is it on a disk that ignores case, as a Mac's does" with scenarios {
   with_tool(() => {
     main_host().edit_disk(disk => { disk.ignores_case = true })

@@ -78,6 +78,12 @@ fn picture_of(drawn: Drawing, melt: Exhibit, total: Duration, scale: frame.Scale
 
 fn frame_file(folder: Path, number: Int) -> Path { "{folder}/{frame_name(number)}" }
 
+fn timeline_in(folder: Path) -> Path { "{folder}/timeline.txt" }
+
+spec fn is_output_file(folder: Path, file: Path) -> Bool {
+  file == timeline_in(folder) or any number in 0..10_000 { file == frame_file(folder, number) }
+}
+
 fn plain_timeline(drawn: Drawing, until: Duration) -> Text? {
   var melt = Exhibit.new(drawn)
   melt.run_until(until)
