@@ -654,6 +654,40 @@ test "with hours, the captions give the timeline's days and clocks, and who's be
   })
 }
 
+test "a lane says BARE for an appearance while we're closed, until its find comes free"
+    with scenarios {
+  with_tool(() => {
+    write_file("dawn", like_two_days("Before the doors", "start: 7:00"))
+    expect run_command("dawn --out show --frames 12") == CommandResult {
+      stdout: """
+        Before the doors
+
+           Time        Clock  Melted  What happens
+        2:20:45  Day 1 09:20     16%  Cockle appears (closed)
+        3:00:00  Day 1 10:00     45%  The doors open
+        3:45:20  Day 1 10:45     57%  Coin appears
+        4:53:20  Day 1 11:53     88%  Coin comes free
+        4:53:20  Day 1 11:53     88%  Coin is picked up
+        5:27:10  Day 1 12:27    100%  Cockle comes free
+        5:27:10  Day 1 12:27    100%  Cockle is picked up
+        5:27:10  Day 1 12:27    100%  The last of the ice melts
+
+        Seen by visitors: appearances 1 of 2, releases 2 of 2.
+        Cells of ice: 42 at the start, 42 melted, 0 still frozen.
+
+        """,
+    }
+
+    expect [4, 5, 7, 8, 11].map(number => saved_picture(number).captions()[1..].join(", ")) == [
+      "coin hidden, cockle hidden",
+      "coin hidden, cockle bare day 1 09:20",
+      "coin hidden, cockle bare day 1 09:20",
+      "coin seen day 1 10:45, cockle bare day 1 09:20",
+      "coin taken day 1 11:53, cockle taken day 1 12:27",
+    ]
+  })
+}
+
 // The doors change late here, at the ends of steps of 500 s.
 test "every lane is marked closed from each closing in the timeline to the next opening"
     with scenarios {
