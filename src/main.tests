@@ -1186,13 +1186,19 @@ test "an opening inside one step gets no rows, and no frame of its own" with sce
 
 fn time_of_day(minutes: Int) -> Text { "{minutes / 60}:{(minutes % 60).zero_pad(2)}" }
 
+fn settings_for(hours: Hours) -> Text {
+  """
+    open: {time_of_day(hours.opens)} to {time_of_day(hours.closes)}
+    start: {time_of_day(hours.start)}
+    night: {hours.night} C
+    """
+}
+
 // A cold night can hold this melt over until the next day.
 fn coin_with(hours: Hours) -> Text {
   """
     cell: 100 mm
-    open: {time_of_day(hours.opens)} to {time_of_day(hours.closes)}
-    start: {time_of_day(hours.start)}
-    night: {hours.night} C
+    {settings_for(hours)}
     collect: yes
     C: metal Coin
     picture:
@@ -1240,6 +1246,39 @@ test "with any hours and options, the time-lapse ends on the moment that the tim
     expect not saved.is_empty()
     heading = Picture(saved[saved.size - 1]).captions()[0]
     expect heading.ends_with(" {melted} melted day {day} {clock}")
+  })
+}
+
+// The coin is bare from the start, and the shell appears later, while the ice under it holds it.
+test "with any hours, a held find's lane says SEEN if the timeline does, and otherwise BARE" (
+  hours: Hours,
+) with scenarios {
+  drawn = """
+    cell: 100 mm
+    {settings_for(hours)}
+    C: metal Coin
+    S: shell Shell
+    picture:
+    .v..
+    .#..
+    #S#C
+    ####
+    ====
+    """
+  with_tool(() => {
+    write_file("drawing", drawn)
+    printed = run_command("drawing --out show --frames 6 --scale 1").stdout
+    for number in 0..6 {
+      lanes = copy saved_picture(number).captions()[1..]
+      for lane, name in ["Coin", "Shell"] {
+        if lanes[lane].ends_with(" hidden") or lanes[lane].contains(" free ") { continue }
+
+        row = printed.lines().first_where(line => line.contains("{name} appears")) else ""
+        [_, _, day, clock, ..] = row.words().list() else panic("it hasn't appeared")
+        word = if row.ends_with("(closed)") { "bare" } else { "seen" }
+        expect lanes[lane] == "{name.lower_ascii()} {word} day {day} {clock}"
+      }
+    }
   })
 }
 
