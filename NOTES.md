@@ -25,6 +25,7 @@ None.
     `--skip-closed`. So is the last frame, open or closed.
 14. A finished time-lapse ends on the moment at which its timeline ends.
 15. However a run ends, a folder's frames are all from one run, and numbered from 0000 with no gaps.
+16. A lane says SEEN only for an appearance that the timeline counts as seen.
 
 ## Other rules
 - Ice at a corner touches an object. One that lies loose on top of the block isn't released yet.

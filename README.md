@@ -142,7 +142,8 @@ Its timeline is:
 - While we're closed, all warm sides are off, and every cell keeps its heat through the change. The
   doors wait for the step of time that's under way, which is 5 s for cells of 10 mm, and 8 min 20 s
   for cells of 100 mm.
-- An appearance or a release while we're closed ends in "(closed)", and isn't counted as seen.
+- An appearance or a release while we're closed ends in "(closed)", and isn't counted as seen. After
+  such an appearance, the find's lane says BARE in place of SEEN, until it comes free.
 - A find is picked up at the first moment when we're open, no ice touches it and the room's air
   reaches one of its sides. Having come free earlier isn't enough. All that qualify go together,
   what they held up falls, and then everything is judged again at that same time. Foam stays.
@@ -218,6 +219,7 @@ So these are only tested:
 | That the frames and the timeline tell the same story | One drawing's saved frames are read back from their pixels. Their captions, lanes, ice and water are compared with the printed timeline. So are the captions of a pearl in an oyster and of the two days above, and the closed stretches of another drawing |
 | That the last frame's moment is the one at which the timeline ends | By reading its heading back, with generated hours and options |
 | That `--skip-closed` leaves out just the frames before the last whose heading says CLOSED, and its "Frames:" line | By reading the headings back, with generated hours, and comparing the files with those of a run without it |
+| That a lane says SEEN only for an appearance that the timeline counts as seen | By reading the lanes back, with generated hours |
 | That signs are shown as themselves | Each is read back from a title and a lane |
 | The objects' colors and frost, and the heaters and their glow | By reading colors back, with generated warm sides for the heaters and the glow, open and closed |
 | That the twelve colors are easy to tell apart | By measuring each against the others, the ice and the foam, for normal color vision |

@@ -63,7 +63,8 @@ pub fn draw(edit canvas: Canvas, area: Area, drawing: Drawing, exhibit: Exhibit,
 fn status(fate: Fate, hours: Hours? = none) -> Text {
   (word, latest) = match fate {
     :hidden => return "hidden"
-    :showing(appeared) => ("seen", appeared)
+    :showing(appeared) if is_open_at(hours, appeared.time) => ("seen", appeared)
+    :showing(appeared) => ("bare", appeared)  // Nobody was there to see it.
     :free(_, released) => ("free", released)
     :taken(_, _, picked_up) => ("taken", picked_up)
   }

@@ -29,7 +29,8 @@ test "the status gives the time of the latest event" {
 test "with hours, it gives the day and clock" {
   hours = Hours { opens: 600, closes: 1020, start: 510, night: 5 }
   expect status(:hidden, hours) == "hidden"
-  expect status(:showing(at(35m)), hours) == "seen Day 1 09:05"
+  expect status(:showing(at(35m)), hours) == "bare Day 1 09:05"
+  expect status(:showing(at(90m)), hours) == "seen Day 1 10:00"
   expect status(:free(at(35m), at(16h)), hours) == "free Day 2 00:30"
   expect status(:taken(at(35m), at(16h), at(26h)), hours) == "taken Day 2 10:30"
 }
