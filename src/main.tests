@@ -1293,6 +1293,21 @@ test "an earlier run's frames don't follow those that --skip-closed saves, even 
   })
 }
 
+test "a folder's name can end in /." with scenarios {
+  with_tool(() => {
+    write_file("days", two_days)
+    expect run_command("days --out show/. --frames 3")
+      == CommandResult { stdout: two_days_timeline }
+    expect frames_in("show").size == 3 and read_file("show/timeline.txt") == two_days_timeline
+
+    write_file("warm", like_two_days("A warm night"))
+    expect run_command("warm --out shows/today/./. --frames 2 --skip-closed")
+      == CommandResult { stdout: "{warm_night_timeline}Frames: 2 saved, 0 left out.\n" }
+    expect frames_in("shows/today").size == 2
+    expect read_file("shows/today/timeline.txt") == warm_night_timeline
+  })
+}
+
 test "--help lists --skip-closed" with scenarios {
   with_tool(() => {
     expect run_command("--help").stdout.contains("--skip-closed")

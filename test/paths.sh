@@ -1,0 +1,14 @@
+#!/bin/sh
+# Names the folder and the drawing in odd ways. Only the built program has package.stet's limits.
+set -e
+
+printf 'cell: 20 mm\nC: metal Coin\npicture:\n#C#\n===\n' > drawing
+"$PROGRAM" drawing --out plain --frames 2 > expected
+
+# A folder's name can end in /. whether or not the folder exists yet.
+for folder in new/. new/. deep/er/./. ./. "$PWD/." "$PWD/whole/."; do
+  rm -f "$folder"/frame-0001.ppm
+  "$PROGRAM" drawing --out "$folder" --frames 2 > printed
+  cmp expected printed
+  for file in timeline.txt frame-0000.ppm frame-0001.ppm; do cmp "plain/$file" "$folder/$file"; done
+done
