@@ -1308,6 +1308,19 @@ test "a folder's name can end in /." with scenarios {
   })
 }
 
+test "however a folder is spelled, a run does the same" with scenarios {
+  (name, folder) = each(("show", "show"), ("new/show", "new/show"), (".", "."), ("/here", "."))
+  ending = "{each("", "/", "/.")}{each("", "/", "/.")}{each("/", "/.")}"
+  with_tool(() => {
+    write_file("show/frame-0002.ppm", "an earlier run's")
+    options = "--frames 2 --scale 1 --until 1h"
+    expect run_command("pair --out {name}{ending} {options}")
+      == run_command("pair --out plain {options}")
+    expect frames_in(folder) == frames_in("plain") and frames_in(folder).size == 2
+    expect read_file("{folder}/timeline.txt") == read_file("plain/timeline.txt")
+  })
+}
+
 test "--help lists --skip-closed" with scenarios {
   with_tool(() => {
     expect run_command("--help").stdout.contains("--skip-closed")
