@@ -39,6 +39,12 @@ fn read_drawing(file: cli.File) -> Drawing {
   }
 }
 
+// In a Path, a final /. turns into a marker when a name is added, which makes that name invalid.
+// With a slash after it, it's dropped as the Path is made.
+fn folder_of(out: cli.File) -> Path {
+  if out.text().ends_with("/.") { "{out.setting()}/" } else { out.path() }
+}
+
 fn frame_name(number: Int) -> Text { "frame-{number.zero_pad(4)}.ppm" }
 
 // The number in a name that `frame_name` could have made.
@@ -170,7 +176,7 @@ fn run(options: Options) {
   outcome.run_until(options.until)
   var report = timeline.report(drawn, outcome)
   if options.out is some(out) {
-    saved = save_all(out.path(), drawn, outcome, options) catch io.Error(e) {
+    saved = save_all(folder_of(out), drawn, outcome, options) catch io.Error(e) {
       fail Failure.unwritable("{e}")
     }
 
