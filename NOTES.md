@@ -26,6 +26,7 @@ None.
 14. A finished time-lapse ends on the moment at which its timeline ends.
 15. However a run ends, a folder's frames are all from one run, and numbered from 0000 with no gaps.
 16. A lane says SEEN only for an appearance that the timeline counts as seen.
+17. Nothing is read beyond what the command line names, or written outside the output folder.
 
 ## Other rules
 - Ice at a corner touches an object. One that lies loose on top of the block isn't released yet.

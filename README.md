@@ -18,6 +18,11 @@ first appears and when it comes free, and saves the melt as a time-lapse of PPM 
 It exits with 1 for a mistake in the drawing, 2 for a wrong option or a drawing that can't be read,
 and 3 if the output can't be saved.
 
+The program may read only what its command line names, and write only in the `--out` folder. So it
+won't follow a link out of that folder, even to the drawing. If today.txt is a link to a drawing
+elsewhere, `thaw today.txt --out .` exits with 2 and changes nothing, and so it does for a drawing in
+a linked folder there. Give the drawing's own path, or another folder, as in `--out show`.
+
 A run that's stopped, even by a kill, a full disk or a power cut, leaves the first few frames of one
 run, or none. timeline.txt is there only beside all of its own frames.
 
@@ -229,7 +234,8 @@ So these are only tested:
 
 The generated blocks have 4 by 5 cells, or 7 by 6 around a wrapped object. Scripts melt the two
 examples and a block of 120 by 80, and check that everything melts and comes free. Another melts the
-beach block by the visitors' day, with `--skip-closed` and without. Nothing checks the textures, the
-shading or the falling drops. Overflow and indexes are checked at run time.
+beach block by the visitors' day, with `--skip-closed` and without, and one tries linked drawings and
+folders that end in `/.`. Nothing checks the textures, the shading or the falling drops. Overflow
+and indexes are checked at run time.
 
 The times haven't been compared with a real block. NOTES.md says what the model assumes.

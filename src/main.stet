@@ -32,8 +32,25 @@ Options is cli.Cli {
 // Each case holds the message for the user.
 type Failure = bad_drawing(Text) | unreadable(Text) | unwritable(Text)
 
-fn read_drawing(file: cli.File) -> Drawing {
-  text = io.read_text(file.path()) catch e { fail Failure.unreadable("{e}") }
+// Whether the way to the file is barred, as opposed to its being unreadable itself.
+fn is_out_of_reach(file: cli.File) -> Bool {
+  _ = io.stat(file.path()) catch e { return e.reason is :denied }
+  false
+}
+
+fn read_drawing(options: Options) -> Drawing {
+  file = options.drawing
+  text = io.read_text(file.path()) catch e {
+    // The limits in package.stet let no link lead out of the output folder. That fails just as a
+    // folder that the user may not enter does, so the message can't be sure.
+    if options.out is not none and e.reason is :denied and is_out_of_reach(file) {
+      advice = "give the drawing's own path or another folder"
+      fail Failure.unreadable("{e}. If it's reached by a link in the output folder, {advice}")
+    }
+
+    fail Failure.unreadable("{e}")
+  }
+
   drawing.parse(text) catch e {
     fail Failure.bad_drawing("{file.text()}:{e.line}: {e.message}")
   }
@@ -171,7 +188,7 @@ fn run(options: Options) {
   claim before io.remove(file, _) { io.is_same_file(options.drawing.path(), file) returned false }
   claim never uses files except [files.read, io.make_folders, io.lock, io.save, io.remove]
 
-  drawn = read_drawing(options.drawing)
+  drawn = read_drawing(options)
   var outcome = Exhibit.new(drawn)
   outcome.run_until(options.until)
   var report = timeline.report(drawn, outcome)

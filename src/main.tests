@@ -1,4 +1,5 @@
 // These tests run the real main on a simulated machine.
+import file_details
 import server/scenarios {
   CommandResult, check_concurrent, main_host, power_loss, read_file, read_file_bytes, run_command,
   start_command, wait, write_file,
@@ -1503,6 +1504,14 @@ test "each kind of failure has its own exit code" with scenarios {
     expect run_command("pair --scale 33").exit_code == 2
     expect run_command("pair --out typo").exit_code == 3
     expect run_command("--help").stdout.contains("usage")
+  })
+}
+
+test "a drawing that the user may not read isn't taken for a link" with scenarios {
+  with_tool(() => {
+    main_host().run_function(() => file_details.chmod("pair", 0))
+    expect run_command(each("pair", "pair --out ."))
+      == CommandResult { exit_code: 2, stderr: "thaw: \"pair\": access is denied\n" }
   })
 }
 
