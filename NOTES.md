@@ -1,7 +1,8 @@
 # Notes
 
 ## Open questions
-None.
+- On a disk that has no locks, two runs that save to one folder at the same time can mix their
+  frames, against rule 15. Should such a disk be refused? For now it can still be saved to.
 
 ## Rules that must always hold
 1. Every cell of the original ice is counted as either still frozen or melted.
@@ -59,12 +60,11 @@ None.
 - All metal conducts as stainless steel does.
 - A drawing with no ice, or with an object that's missing or in several parts, is refused.
 - `--frames` is from 2 to 10,000.
-- An earlier run's files are removed before any new one is saved, even if they're read-only, so new
+- An earlier run's frames are removed before any new one is saved, even if they're read-only, so new
   frames don't take the old ones' permissions. If one of them is the drawing, none is removed.
 - `--skip-closed` goes by a frame's heading, and so by the last whole step before its moment. Only
   the last frame is spared, even if those before it show the same moment.
-- Runs that save to the same folder take turns, unless its disk has no locks. There, two runs at
-  once can mix their frames.
+- Runs that save to the same folder take turns, unless its disk has no locks.
 - Every frame's lanes show the closed stretches of the whole run, even those still to come. They
   begin and end where the timeline's doors do, to a pixel, so a very short one may not show.
 - A frame is at least 640 pixels wide, or 760 with `open`, to leave room for CLOSED and the day.

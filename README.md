@@ -20,8 +20,8 @@ and 3 if the output can't be saved.
 
 The program may read only what its command line names, and write only in the `--out` folder. So it
 won't follow a link out of that folder, even to the drawing. If today.txt is a link to a drawing
-elsewhere, `thaw today.txt --out .` exits with 2 and changes nothing, and so it does for a drawing in
-a linked folder there. Give the drawing's own path, or another folder, as in `--out show`.
+elsewhere, `thaw today.txt --out .` exits with 2 and changes nothing, and so it does for a drawing
+in a linked folder there. Give the drawing's own path, or another folder, as in `--out show`.
 
 A run that's stopped, even by a kill, a full disk or a power cut, leaves the first few frames of one
 run, or none. timeline.txt is there only beside all of its own frames.
@@ -203,9 +203,9 @@ These are proved of the output:
   `--skip-closed` never changes it.
 - The part that saves the frames, if it succeeds, has saved every one at which we're open and the
   last one, and without `--skip-closed` the others too. Each is the same picture with the option or
-  without. They're numbered in order from 0 with no gaps, and it saves no others and removes nothing.
-  That a run gives that part the right folder, melt and options, and then leaves the frames alone, is
-  only tested.
+  without. They're numbered in order from 0 with no gaps, and it saves no others and removes
+  nothing. That a run gives that part the right folder, melt and options, and then leaves the frames
+  alone, is only tested.
 - The part that clears the folder removes only frames and timeline.txt, and has finished before
   anything is saved. That it removes them all, and from the last frame down, is only tested.
 - No file is replaced or removed until the disk has said that it isn't the drawing.
@@ -234,8 +234,8 @@ So these are only tested:
 
 The generated blocks have 4 by 5 cells, or 7 by 6 around a wrapped object. Scripts melt the two
 examples and a block of 120 by 80, and check that everything melts and comes free. Another melts the
-beach block by the visitors' day, with `--skip-closed` and without, and one tries linked drawings and
-folders that end in `/.`. Nothing checks the textures, the shading or the falling drops. Overflow
-and indexes are checked at run time.
+beach block by the visitors' day, with `--skip-closed` and without, and one tries linked drawings
+and folders that end in `/.`. Nothing checks the textures, the shading or the falling drops.
+Overflow and indexes are checked at run time.
 
 The times haven't been compared with a real block. NOTES.md says what the model assumes.
