@@ -1,44 +1,37 @@
 # Notes
 
-## Open questions
-- On a disk that has no locks, two runs that save to one folder at the same time can mix their
-  frames, against rule 15. Should such a disk be refused? For now it can still be saved to.
-
 ## Rules that must always hold
 1. Every cell of the original ice is counted as either still frozen or melted.
-2. An object is released only when no ice touches it, and never before it has appeared. It's
-   released as soon as no ice touches it and it isn't sealed in.
-3. An object never appears or comes free while ice seals it in.
-4. A piece with no connection to the tray falls before melting continues. So does whatever a pickup
-   leaves unsupported.
-5. Nothing that has a connection falls, and a fall loses nothing and breaks nothing.
-6. Ice melts only when it has taken in the extra heat that melting needs.
-7. Heat comes only from the room, the tray and the warm sides, and nothing gets warmer or colder
-   than what's around it.
-8. The frames and the timeline tell the same story. A folder that has a timeline.txt has all of that
-   run's frames, numbered with no gaps, and no others, even after a power cut.
-9. The drawing is never replaced or removed.
-10. A find is picked up only while we're open, when it has come free and no ice touches it. Nothing
-    else leaves the scene but melted ice.
-11. No warm side gives heat while we're closed.
-12. `--skip-closed` never changes the melt or its timeline.
-13. Every frame at which we're open is saved, as the very picture that it would be without
-    `--skip-closed`. So is the last frame, open or closed.
-14. A finished time-lapse ends on the moment at which its timeline ends.
-15. However a run ends, a folder's frames are all from one run, and numbered from 0000 with no gaps.
-16. A lane says SEEN only for an appearance that the timeline counts as seen.
-17. Nothing is read beyond what the command line names, or written outside the output folder.
+2. An object never appears or comes free while ice seals it in. It comes free just when no ice
+   touches it and it isn't sealed in, and never before it has appeared.
+3. Whatever has no connection to the tray falls before melting continues, even after a pickup.
+   Nothing else falls, and a fall loses nothing and breaks nothing.
+4. Ice melts only when it has taken in the extra heat that melting needs.
+5. Heat comes only from the room, the tray and, while we're open, the warm sides. Nothing gets
+   warmer or colder than what's around it.
+6. A find is picked up only while we're open, when it has come free and no ice touches it. Nothing
+   else leaves the scene but melted ice.
+7. The frames and the timeline tell the same story. So a lane says SEEN only for an appearance that
+   the timeline counts as seen.
+8. A finished time-lapse has every frame at which we're open, and ends on the moment at which its
+   timeline ends, open or closed. `--skip-closed` only leaves the other frames out: the melt, the
+   timeline and each picture are the same with it or without.
+9. However a run ends, even by a power cut, a folder's frames are all from one run, and numbered
+   from 0000 with no gaps. If it has a timeline.txt, it has all of that run's frames. So runs that
+   save to the same folder take turns. The exception is a disk that has no locks: it can still be
+   saved to, and two runs at the same time can mix their frames there.
+10. The drawing is never replaced or removed.
+11. Nothing is read beyond what the command line names, or written outside the output folder.
 
 ## Other rules
-- Ice at a corner touches an object. One that lies loose on top of the block isn't released yet.
 - The timeline gives an object's first release, even if ice falls on it or seals it in again later.
   So a coin under an overhang can be called free and then lie buried for hours.
 - A connection to the tray is a chain of cells, each of which lies on the next or has been stuck to
   one of its sides from the start. Ice carries all that's frozen to it. An object carries itself and
   ice. Insulation carries only insulation, so a block slides down a wall of it, and doesn't stick to
   it again. Corners hold nothing. Balance is ignored, so pieces fall straight down and never tip.
-- The times come from handbook values, and aren't calibrated against a real block. Trust the order
-  more than the clock.
+- The times come from handbook values, and all metal conducts as stainless steel does. Trust
+  the order more than the clock.
 - The cross-section is a slice of a long block, so no heat comes in at its front or back.
 - Air stores no heat. Each surface trades heat with the first thing that's straight in front of it,
   and a little with the room if the room's air can get into the gap.
@@ -54,17 +47,14 @@
 - What happens at the end of a step goes by the clock at that end. So a find that comes free just as
   the doors close is marked "(closed)", and waits for the morning. The run's last moment is like any
   other: the doors can change then, and finds can be picked up.
-- A find that's wrapped in foam can come free and never be picked up, since the foam stays.
 - If `start` and `night` are both given without `open`, the earlier line is the one that's reported.
 - Temperatures are whole degrees from -200 C to 200 C, and the ice starts at 0 C or below.
-- All metal conducts as stainless steel does.
 - A drawing with no ice, or with an object that's missing or in several parts, is refused.
 - `--frames` is from 2 to 10,000.
-- An earlier run's frames are removed before any new one is saved, even if they're read-only, so new
-  frames don't take the old ones' permissions. If one of them is the drawing, none is removed.
+- An earlier run's frames are removed even if they're read-only, and new frames don't take their
+  permissions. If one of them is the drawing, none is removed.
 - `--skip-closed` goes by a frame's heading, and so by the last whole step before its moment. Only
   the last frame is spared, even if those before it show the same moment.
-- Runs that save to the same folder take turns, unless its disk has no locks.
 - Every frame's lanes show the closed stretches of the whole run, even those still to come. They
   begin and end where the timeline's doors do, to a pixel, so a very short one may not show.
 - A frame is at least 640 pixels wide, or 760 with `open`, to leave room for CLOSED and the day.

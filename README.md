@@ -151,7 +151,8 @@ Its timeline is:
   such an appearance, the find's lane says BARE in place of SEEN, until it comes free.
 - A find is picked up at the first moment when we're open, no ice touches it and the room's air
   reaches one of its sides. Having come free earlier isn't enough. All that qualify go together,
-  what they held up falls, and then everything is judged again at that same time. Foam stays.
+  what they held up falls, and then everything is judged again at that same time. Foam stays, so a
+  find that's wrapped in it can come free and never be picked up.
 - The run still ends with the last ice, even at night. The timeline then names each free find that
   "has not been picked up".
 - The frames give the day and clock. A purple band behind the lanes marks the closed stretches,
