@@ -34,7 +34,10 @@
   the order more than the clock.
 - The cross-section is a slice of a long block, so no heat comes in at its front or back.
 - Air stores no heat. Each surface trades heat with the first thing that's straight in front of it,
-  and a little with the room if the room's air can get into the gap.
+  and a little with the room if the room's air can get into the gap. Distance doesn't count, so
+  something far away shields the ice as if it were close.
+- Warm air comes from the picture's edge, wherever its arrow is drawn. So it warms ice that falls
+  behind the arrow.
 - Water drains as soon as its whole cell has melted, even from a sealed hollow. It never warms or
   floats anything. The basin in the frames is a gauge, and isn't to scale.
 - A fall takes no time. What was drawn in mid-air has fallen by the first frame.
@@ -47,6 +50,7 @@
 - What happens at the end of a step goes by the clock at that end. So a find that comes free just as
   the doors close is marked "(closed)", and waits for the morning. The run's last moment is like any
   other: the doors can change then, and finds can be picked up.
+- A find is picked up through a hole of any size.
 - If `start` and `night` are both given without `open`, the earlier line is the one that's reported.
 - Temperatures are whole degrees from -200 C to 200 C, and the ice starts at 0 C or below.
 - A drawing with no ice, or with an object that's missing or in several parts, is refused.

@@ -66,8 +66,11 @@ Each character is one square cell, so the block looks taller in an editor than i
 | A digit, or a letter other than v | An object, whose cells are joined side to side |
 
 Above `picture:`, each object has a line with its mark, its material, a color if you like, and its
-name. The materials are metal, stone, glass, shell, bone, plastic and wood. A line there that starts
-with `//` is a comment, and these settings are optional:
+name. The materials are metal, stone, glass, shell, bone, plastic and wood. A word that starts with
+`#` just after the material is a color, so a name that starts with `#` needs a color before it, as
+in `P: wood #e3b040 #2 pencil`.
+
+A line there that starts with `//` is a comment, and these settings are optional:
 
 | Setting and its default | Meaning |
 |-|-|
