@@ -6,35 +6,10 @@ import server/scenarios {
 }
 import ./hours { Hours }
 import ./pictures { Picture }
-
-const pair = """
-  title: A pair
-  cell: 20 mm
-  P: stone Pebble
-  C: metal Coin
-  picture:
-   ######
-  >#C##P#%
-   ######%
-  ========
-  """
-
-const trio = """
-  title: Three finds
-  cell: 50 mm
-  R: stone #ff0000 Ruby
-  J: glass #00ff00 Jade
-  G: metal #ffff00 Gold ring
-  picture:
-          vv
-    ##########
-  > #RR#######
-  > #RR####JJ#%%
-    #######JJ#%% <
-    ####GG####%%
-    ####GG####%%
-  ====^^==========
-  """
+import ./samples {
+  coin_and_cockle, pair, pearl, settings_for, ten_to_two, trio, two_days, two_days_timeline,
+  warm_night, warm_night_timeline,
+}
 
 const trio_finds = [("Ruby", 0xff0000), ("Jade", 0x00ff00), ("Gold ring", 0xffff00)]
 
@@ -99,22 +74,6 @@ test "at the same moment, appearances come first, in the order that the objects 
     ]
   })
 }
-
-const pearl = """
-  title: A pearl in an oyster
-  cell: 10 mm
-  O: shell Oyster
-  P: stone Pearl
-  picture:
-  #########
-  #########
-  ###OOO###
-  ###OPO###
-  ###OOO###
-  #########
-  #########
-  =========
-  """
 
 // What a run prints, which has to succeed without a message.
 fn timeline_of(drawn: Str, options: Str = "") -> Text {
@@ -292,21 +251,7 @@ test "the timeline gives a coin's first release, though ice falls on it later" w
 
 test "with hours, the timeline has the clock and the doors, and says what visitors miss"
     with scenarios {
-  drawn = """
-    title: A short day
-    cell: 10 mm
-    open: 10:00 to 14:00
-    C: metal #e3b040 Coin
-    S: shell Cockle
-    picture:
-        %%%%%%
-       ##########
-    >  ##CC######
-    >  ##CC##SS##
-    >  ######SS##
-       ##########
-    ===========^^===
-    """
+  drawn = coin_and_cockle("A short day", [ten_to_two])
   expect timeline_of(drawn) == """
     A short day
 
@@ -382,43 +327,6 @@ test "a change of the doors waits for the step under way to end" with scenarios 
 
     """
 }
-
-const two_days = """
-  title: Two days
-  cell: 10 mm
-  open: 10:00 to 14:00
-  night: -5 C
-  collect: yes
-  C: metal #e3b040 Coin
-  S: shell Cockle
-  picture:
-      %%%%%%
-     ##########
-  >  ##CC######
-  >  ##CC##SS##
-  >  ######SS##
-     ##########
-  ===========^^===
-  """
-
-const two_days_timeline = """
-  Two days
-
-      Time        Clock  Melted  What happens
-   1:59:40  Day 1 11:59     21%  Cockle appears
-   2:06:10  Day 1 12:06     28%  Coin appears
-   3:49:40  Day 1 13:49     78%  Coin comes free
-   3:49:40  Day 1 13:49     78%  Coin is picked up
-   4:00:00  Day 1 14:00     83%  The doors close
-  24:00:00  Day 2 10:00     83%  The doors open
-  25:10:45  Day 2 11:10    100%  Cockle comes free
-  25:10:45  Day 2 11:10    100%  Cockle is picked up
-  25:10:45  Day 2 11:10    100%  The last of the ice melts
-
-  Seen by visitors: appearances 2 of 2, releases 2 of 2.
-  Cells of ice: 42 at the start, 42 melted, 0 still frozen.
-
-  """
 
 test "a cold night holds the melt, and each find is picked up as it comes free" with scenarios {
   expect timeline_of(two_days) == two_days_timeline
@@ -657,8 +565,9 @@ test "with hours, the captions give the timeline's days and clocks, and who's be
 
 test "a lane says BARE for an appearance while we're closed, until its find comes free"
     with scenarios {
+  drawn = coin_and_cockle("Before the doors", [ten_to_two, "start: 7:00", "collect: yes"])
   with_tool(() => {
-    write_file("dawn", like_two_days("Before the doors", "start: 7:00"))
+    write_file("dawn", drawn)
     expect run_command("dawn --out show --frames 12") == CommandResult {
       stdout: """
         Before the doors
@@ -949,26 +858,11 @@ test "a frame just as the doors close is left out, and one just as they open is 
     """
 }
 
+const early_start =
+  coin_and_cockle("An early start", [ten_to_two, "start: 7:00", "night: -5 C", "collect: yes"])
+
 test "after an early start, the first frame that's saved is the first that's open" with scenarios {
-  drawn = """
-    title: An early start
-    cell: 10 mm
-    open: 10:00 to 14:00
-    start: 7:00
-    night: -5 C
-    collect: yes
-    C: metal #e3b040 Coin
-    S: shell Cockle
-    picture:
-        %%%%%%
-       ##########
-    >  ##CC######
-    >  ##CC##SS##
-    >  ######SS##
-       ##########
-    ===========^^===
-    """
-  expect printed_when_skipping(drawn, "--frames 5 --until 6h", kept: [2, 3, 4]) == """
+  expect printed_when_skipping(early_start, "--frames 5 --until 6h", kept: [2, 3, 4]) == """
     An early start
 
        Time        Clock  Melted  What happens
@@ -986,37 +880,14 @@ test "after an early start, the first frame that's saved is the first that's ope
     """
 }
 
-// The block of `two_days`, with another title and other settings for the start and the night.
-fn like_two_days(title: Str, settings: Str = "") -> Text {
-  two_days.replace("Two days", title).replace("night: -5 C", settings)
-}
-
-const warm_night_timeline = """
-  A warm night
-
-     Time        Clock  Melted  What happens
-  1:59:40  Day 1 11:59     21%  Cockle appears
-  2:06:10  Day 1 12:06     28%  Coin appears
-  3:49:40  Day 1 13:49     78%  Coin comes free
-  3:49:40  Day 1 13:49     78%  Coin is picked up
-  4:00:00  Day 1 14:00     83%  The doors close
-  5:01:05  Day 1 15:01    100%  Cockle comes free (closed)
-  5:01:05  Day 1 15:01    100%  The last of the ice melts
-
-  Cockle has not been picked up.
-  Seen by visitors: appearances 2 of 2, releases 1 of 2.
-  Cells of ice: 42 at the start, 42 melted, 0 still frozen.
-
-  """
-
 test "the last frame is saved when the ice goes after closing time" with scenarios {
   kept = [0, 1, 2, 3, 4, 5, 6, 7, 8, 11]
-  expect printed_when_skipping(like_two_days("A warm night"), "--frames 12", kept)
+  expect printed_when_skipping(warm_night, "--frames 12", kept)
     == "{warm_night_timeline}Frames: 10 saved, 2 left out.\n"
 }
 
 test "a block that melts before we open still gets its last frame" with scenarios {
-  drawn = like_two_days("A late start", "start: 18:00")
+  drawn = coin_and_cockle("A late start", [ten_to_two, "start: 18:00", "collect: yes"])
   expect printed_when_skipping(drawn, "", kept: [59]) == """
     A late start
 
@@ -1057,8 +928,7 @@ test "the last frame is saved when time is up after closing time" with scenarios
 }
 
 test "a closed first frame is left out, though a closed last one is saved" with scenarios {
-  drawn = like_two_days("An early start", "start: 7:00\nnight: -5 C")
-  expect printed_when_skipping(drawn, "--frames 5 --until 8h", kept: [2, 3, 4]) == """
+  expect printed_when_skipping(early_start, "--frames 5 --until 8h", kept: [2, 3, 4]) == """
     An early start
 
        Time        Clock  Melted  What happens
@@ -1108,21 +978,7 @@ test "a frame is left out by what its heading says, and not by when it was due" 
 }
 
 test "with no hours, no frame is left out" with scenarios {
-  drawn = """
-    title: Always open
-    cell: 10 mm
-    collect: yes
-    C: metal #e3b040 Coin
-    S: shell Cockle
-    picture:
-        %%%%%%
-       ##########
-    >  ##CC######
-    >  ##CC##SS##
-    >  ######SS##
-       ##########
-    ===========^^===
-    """
+  drawn = coin_and_cockle("Always open", ["collect: yes"])
   expect printed_when_skipping(drawn, "--frames 4", kept: [0, 1, 2, 3]) == """
     Always open
 
@@ -1183,16 +1039,6 @@ test "an opening inside one step gets no rows, and no frame of its own" with sce
     "Cells of ice: 1 at the start, 0 melted, 1 still frozen.",
     "Frames: 1 saved, 5 left out.",
   ]
-}
-
-fn time_of_day(minutes: Int) -> Text { "{minutes / 60}:{(minutes % 60).zero_pad(2)}" }
-
-fn settings_for(hours: Hours) -> Text {
-  """
-    open: {time_of_day(hours.opens)} to {time_of_day(hours.closes)}
-    start: {time_of_day(hours.start)}
-    night: {hours.night} C
-    """
 }
 
 // A cold night can hold this melt over until the next day.
@@ -1301,7 +1147,7 @@ test "a folder's name can end in /." with scenarios {
       == CommandResult { stdout: two_days_timeline }
     expect frames_in("show").size == 3 and read_file("show/timeline.txt") == two_days_timeline
 
-    write_file("warm", like_two_days("A warm night"))
+    write_file("warm", warm_night)
     expect run_command("warm --out shows/today/./. --frames 2 --skip-closed")
       == CommandResult { stdout: "{warm_night_timeline}Frames: 2 saved, 0 left out.\n" }
     expect frames_in("shows/today").size == 2
