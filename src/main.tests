@@ -6,6 +6,7 @@ import server/scenarios {
 }
 import ./hours { Hours }
 import ./pictures { Picture }
+import ./printouts { Story, ending_of, rows_of, story_of }
 import ./samples {
   coin_and_cockle, pair, pearl, settings_for, ten_to_two, trio, two_days, two_days_timeline,
   warm_night, warm_night_timeline,
@@ -473,42 +474,12 @@ fn saved_picture(number: Int) -> Picture {
   Picture(saved_frame(number) else panic("no such frame"))
 }
 
-// A row of a printed timeline.
-type Row { clock: Text, melted: Text, what: Text }
-
-fn rows_of(printed: Str) -> List<Row> {
-  printed.lines().filter_map(line => {
-    words = line.words().list()
-    if not (try words.get(1)).ends_with("%") { return none }
-    Row { clock: words[0], melted: words[1], what: words[2..].join(" ") }
-  })
-}
-
-fn Row.seconds(self) -> Int { seconds_in(@clock) }
-
-fn seconds_in(time: Str) -> Int {
-  [some(hours), some(minutes), some(seconds)] =
-    time.split(':').map(part => part.to_int()) else panic("a time has three parts")
-  hours * 3600 + minutes * 60 + seconds
-}
-
-// What a timeline says of one object.
-type Story { appeared: Row?, released: Row? }
-
-fn story_of(name: Str, rows: [Row]) -> Story {
-  Story {
-    appeared: rows.first_where(row => row.what == "{name} appears"),
-    released: rows.first_where(row => row.what == "{name} comes free"),
-  }
-}
-
 // A frame, with the timeline of a run that's stopped at that frame's moment.
 type Still { picture: Picture, printed: Text }
 
 // Frames of the trio that are evenly spaced over the `total` seconds of its melt.
 fn trio_stills(count: Int) -> (List<Still>, Int) {
-  rows = rows_of(run_command("trio --out show --frames {count} --scale 5").stdout)
-  total = rows[rows.size - 1].seconds()
+  total = ending_of(run_command("trio --out show --frames {count} --scale 5").stdout).seconds()
   var stills = List<Still>()
   for number in 0..count {
     printed = run_command("trio --until {total * number / (count - 1)}s").stdout
@@ -523,13 +494,12 @@ test "each frame's captions say what the timeline says by then" with scenarios {
     (stills, _) = trio_stills(8)
     var statuses = Set<Text>()
     for still in stills {
-      rows = rows_of(still.printed)
-      now = rows[rows.size - 1]
-      var expected: List<Text> = ["three finds {now.melted} melted {now.clock}"]
+      now = ending_of(still.printed)
+      var expected: List<Text> = ["three finds {now.melted} melted {now.elapsed}"]
       for (name, _) in trio_finds {
-        status = match story_of(name, rows) {
-          Story { released: some(row), .. } => "free {row.clock}"
-          Story { appeared: some(row), .. } => "seen {row.clock}"
+        status = match story_of(name, still.printed) {
+          Story { released: some(row), .. } => "free {row.elapsed}"
+          Story { appeared: some(row), .. } => "seen {row.elapsed}"
           else => "hidden"
         }
 
@@ -615,16 +585,15 @@ test "every lane is marked closed from each closing in the timeline to the next 
   with_tool(() => {
     write_file("days", drawn)
     printed = run_command("days --until 50h --out show --frames 2").stdout
-    doors = printed.lines().filter(line => line.contains("The doors"))
+    doors = rows_of(printed).filter(row => row.what.starts_with("The doors"))
     expect doors.size == 5
 
     lanes = saved_picture(0).closed_stretches() + saved_picture(1).closed_stretches()
     expect lanes.size == 4
     for lane in lanes {
       var expected = List<Bool>()
-      for line in doors {
-        seconds = seconds_in(line.trim().cut(' ').0)
-        expected.grow_to(lane.size * seconds / (50 * 3600), line.ends_with("open"))
+      for row in doors {
+        expected.grow_to(lane.size * row.seconds() / (50 * 3600), row.what == "The doors open")
       }
 
       expect lane == expected
@@ -745,12 +714,11 @@ test "each lane changes color at its object's times in the timeline" with scenar
   with_tool(() => {
     (stills, total) = trio_stills(8)
     for still in stills {
-      rows = rows_of(still.printed)
-      now = rows[rows.size - 1]
+      now = ending_of(still.printed)
       tracks = still.picture.tracks()
       expect tracks.size == 3
       for lane, (name, paint) in trio_finds {
-        story = story_of(name, rows)
+        story = story_of(name, still.printed)
         appeared = 280 * (story.appeared else now).seconds() / total
         released = 280 * (story.released else now).seconds() / total
         var expected = List.filled(appeared, 0x3a5578)
@@ -1086,13 +1054,12 @@ test "with any hours and options, the time-lapse ends on the moment that the tim
     write_file("drawing", coin_with(hours))
     command = "drawing --out show --frames {frames} --scale 1 --until {until_minutes}m"
     printed = run_command(if skips_closed { "{command} --skip-closed" } else { command }).stdout
-    ending = printed.lines().last_where(line => line.contains("%")) else panic("there's no row")
-    [_, _, day, clock, melted, ..] = ending.words().list() else panic("a row has four columns")
+    ending = ending_of(printed)
 
     saved = frames_in("show")
     expect not saved.is_empty()
     heading = Picture(saved[saved.size - 1]).captions()[0]
-    expect heading.ends_with(" {melted} melted day {day} {clock}")
+    expect heading.ends_with(" {ending.melted} melted {ending.caption()}")
   })
 }
 
@@ -1120,10 +1087,9 @@ test "with any hours, a held find's lane says SEEN if the timeline does, and oth
       for lane, name in ["Coin", "Shell"] {
         if lanes[lane].ends_with(" hidden") or lanes[lane].contains(" free ") { continue }
 
-        row = printed.lines().first_where(line => line.contains("{name} appears")) else ""
-        [_, _, day, clock, ..] = row.words().list() else panic("it hasn't appeared")
-        word = if row.ends_with("(closed)") { "bare" } else { "seen" }
-        expect lanes[lane] == "{name.lower_ascii()} {word} day {day} {clock}"
+        row = story_of(name, printed).appeared else panic("it hasn't appeared")
+        word = if row.what.ends_with("(closed)") { "bare" } else { "seen" }
+        expect lanes[lane] == "{name.lower_ascii()} {word} {row.caption()}"
       }
     }
   })
