@@ -4,6 +4,7 @@ import server/scenarios {
   CommandResult, check_concurrent, main_host, power_loss, read_file, read_file_bytes, run_command,
   start_command, wait, write_file,
 }
+import ./folders { TimeLapse, frame_in, time_lapse_in }
 import ./hours { Hours }
 import ./pictures { Picture }
 import ./printouts { Story, ending_of, rows_of, story_of }
@@ -446,22 +447,21 @@ test "a prop is picked up at opening, and what it held up falls" with scenarios 
     """
 }
 
-fn saved_frame(number: Int) -> List<u8>? { read_file_bytes("show/{frame_name(number)}") }
-
 test "saves the timeline, and frames that are evenly spaced from the start to the end"
     with scenarios {
   drawn = drawing.parse(pair)
   with_tool(() => {
     outcome = run_command("pair --out show --frames 3 --scale 2")
-    expect outcome == run_command("pair") and read_file("show/timeline.txt") == outcome.stdout
+    saved = time_lapse_in("show")
+    expect outcome == run_command("pair") and saved.timeline == outcome.stdout
 
     var expected = Exhibit.new(drawn)
     for number, time in [0s, 3h + 12m + 50s, 6h + 25m + 40s] {
       expected.run_until(time)
-      expect saved_frame(number) == frame.render(drawn, expected, 6h + 25m + 40s, 2).to_ppm()
+      expect saved.frames[number] == frame.render(drawn, expected, 6h + 25m + 40s, 2).to_ppm()
     }
 
-    expect saved_frame(3) is none and not expected.block.has_ice()
+    expect saved.frames.size == 3 and not expected.block.has_ice()
   })
 }
 
@@ -470,20 +470,17 @@ test "the frames of a very long run go on to its end" {
   expect frame_time(2_000_000h, 180, 201) == 1_800_000h
 }
 
-fn saved_picture(number: Int) -> Picture {
-  Picture(saved_frame(number) else panic("no such frame"))
-}
-
 // A frame, with the timeline of a run that's stopped at that frame's moment.
 type Still { picture: Picture, printed: Text }
 
 // Frames of the trio that are evenly spaced over the `total` seconds of its melt.
 fn trio_stills(count: Int) -> (List<Still>, Int) {
   total = ending_of(run_command("trio --out show --frames {count} --scale 5").stdout).seconds()
+  saved = time_lapse_in("show")
   var stills = List<Still>()
   for number in 0..count {
     printed = run_command("trio --until {total * number / (count - 1)}s").stdout
-    stills.push(Still { picture: saved_picture(number), printed })
+    stills.push(Still { picture: saved.picture(number), printed })
   }
 
   (stills, total)
@@ -520,15 +517,16 @@ test "with hours, the captions give the timeline's days and clocks, and who's be
   with_tool(() => {
     write_file("days", two_days)
     expect run_command("days --out show --frames 12") == CommandResult { stdout: two_days_timeline }
-    expect saved_picture(0).captions()
+    saved = time_lapse_in("show")
+    expect saved.picture(0).captions()
       == ["two days 0% melted day 1 10:00", "coin hidden", "cockle hidden"]
-    expect saved_picture(1).captions()[1..] == ["coin seen day 1 12:06", "cockle seen day 1 11:59"]
-    expect saved_picture(7).captions() == [
+    expect saved.picture(1).captions()[1..] == ["coin seen day 1 12:06", "cockle seen day 1 11:59"]
+    expect saved.picture(7).captions() == [
       "two days closed 83% melted day 2 02:01",
       "coin taken day 1 13:49",
       "cockle seen day 1 11:59",
     ]
-    expect saved_picture(11).captions()
+    expect saved.picture(11).captions()
       == ["two days 100% melted day 2 11:10", "coin taken day 1 13:49", "cockle taken day 2 11:10"]
   })
 }
@@ -558,7 +556,8 @@ test "a lane says BARE for an appearance while we're closed, until its find come
         """,
     }
 
-    expect [4, 5, 7, 8, 11].map(number => saved_picture(number).captions()[1..].join(", ")) == [
+    saved = time_lapse_in("show")
+    expect [4, 5, 7, 8, 11].map(number => saved.picture(number).captions()[1..].join(", ")) == [
       "coin hidden, cockle hidden",
       "coin hidden, cockle bare day 1 09:20",
       "coin hidden, cockle bare day 1 09:20",
@@ -588,7 +587,8 @@ test "every lane is marked closed from each closing in the timeline to the next 
     doors = rows_of(printed).filter(row => row.what.starts_with("The doors"))
     expect doors.size == 5
 
-    lanes = saved_picture(0).closed_stretches() + saved_picture(1).closed_stretches()
+    saved = time_lapse_in("show")
+    lanes = saved.picture(0).closed_stretches() + saved.picture(1).closed_stretches()
     expect lanes.size == 4
     for lane in lanes {
       var expected = List<Bool>()
@@ -607,8 +607,9 @@ test "a find that's picked up is gone from the scene" with scenarios {
     expect run_command("days --out show --frames 12 --scale 5").exit_code == 0
 
     // The coin and the cockle have four cells each, and the foam has six.
+    saved = time_lapse_in("show")
     things = [1, 2, 11].map(
-      number => saved_picture(number).sights(6, 5).count(sight => sight is :something_else)
+      number => saved.picture(number).sights(6, 5).count(sight => sight is :something_else)
     )
     expect things == [14, 10, 6]
   })
@@ -618,14 +619,15 @@ test "the frames keep a pearl hidden for as long as the timeline does" with scen
   with_tool(() => {
     write_file("pearl", pearl)
     expect run_command("pearl --out show --frames 5").exit_code == 0
+    saved = time_lapse_in("show")
     for number in 0..3 {
-      expect saved_picture(number).captions()[1..] == ["oyster hidden", "pearl hidden"]
+      expect saved.picture(number).captions()[1..] == ["oyster hidden", "pearl hidden"]
     }
 
-    expect saved_picture(3).captions()[1..] == ["oyster seen 4:26:25", "pearl free 4:26:25"]
+    expect saved.picture(3).captions()[1..] == ["oyster seen 4:26:25", "pearl free 4:26:25"]
 
     // It has no stretch between appearing and coming free, but its lane still gets its color.
-    expect [2, 3].map(number => saved_picture(number).lane_colors()[1].has(0xf0705a))
+    expect [2, 3].map(number => saved.picture(number).lane_colors()[1].has(0xf0705a))
       == [false, true]
   })
 }
@@ -682,7 +684,7 @@ test "names with signs in them are shown as they're written" with scenarios {
         """,
     }
 
-    expect saved_picture(0).captions() == [
+    expect time_lapse_in("show").picture(0).captions() == [
       "finds #1 to #9 0% melted 0:00:00",
       "fossil #1 hidden",
       "fossil #2 hidden",
@@ -703,7 +705,7 @@ test "the eighth find's lane doesn't have the first one's color" with scenarios 
     expect run_command("finds --out show --frames 4").exit_code == 0
 
     // At three quarters of the melt, both have appeared and neither is free.
-    colors = saved_picture(3).tracks().map(track => track[track.size * 3 / 4])
+    colors = time_lapse_in("show").picture(3).tracks().map(track => track[track.size * 3 / 4])
     expect colors[0] == 0xe3b040 and colors[7] != colors[0]
   })
 }
@@ -755,9 +757,10 @@ test "by default a run stops after a week, and has 60 frames at the largest scal
   with_tool(() => {
     write_file("cold", "cell: 100 mm\nroom: -5 C\npicture:\n#\n=")
     expect run_command("cold --out show").stdout.contains("\n167:55:00      0%  Time is up\n")
-    expect saved_frame(59) is not none and saved_frame(60) is none
-    expect saved_picture(59).captions() == ["what the ice lets go 0% melted 167:55:00"]
-    expect saved_picture(59).cell_colors(1, 32).size == 1
+    saved = time_lapse_in("show")
+    expect saved.frames.size == 60
+    expect saved.picture(59).captions() == ["what the ice lets go 0% melted 167:55:00"]
+    expect saved.picture(59).cell_colors(1, 32).size == 1
   })
 }
 
@@ -768,17 +771,9 @@ test "a shorter run removes the frames that are left over, and nothing else" wit
     for name in others { write_file("show/{name}", "mine") }
 
     expect run_command("pair --out show --frames 2 --scale 1").exit_code == 0
-    expect saved_frame(1) is not none and saved_frame(2) is none
+    expect time_lapse_in("show").frames.size == 2
     for name in others { expect read_file("show/{name}") == "mine" }
   })
-}
-
-// The frames that a folder holds, which have to be numbered with no gaps.
-fn frames_in(folder: Str) -> List<List<u8>> {
-  slots = List.filled_by(70, number => read_file_bytes("{folder}/{frame_name(number)}"))
-  frames = slots.filter_map(slot => slot)
-  expect slots[..frames.size].all(slot => slot is not none)
-  frames
 }
 
 // What a run with --skip-closed prints. It has to save the same timeline as a run without it, and
@@ -789,10 +784,9 @@ fn printed_when_skipping(drawn: Str, options: Str, kept: [Int]) -> Text {
     write_file("drawing", drawn)
     whole = run_command("drawing --out whole {options}")
     outcome = run_command("drawing --out show {options} --skip-closed")
-    expect read_file("show/timeline.txt") == whole.stdout
-
-    frames = frames_in("whole")
-    expect frames_in("show") == kept.map(number => frames[number])
+    frames = time_lapse_in("whole").frames
+    expect time_lapse_in("show")
+      == TimeLapse { timeline: whole.stdout, frames: kept.map(number => frames[number]) }
   })
 
   expect outcome.exit_code == 0 and outcome.stderr == ""
@@ -1032,8 +1026,9 @@ test "with any hours, just the frames whose heading says CLOSED are left out, ex
   with_tool(() => {
     write_file("drawing", drawn)
     printed = run_command("drawing --out show {options}").stdout
+    saved = time_lapse_in("show")
     for number in 0..4 {
-      is_closed = saved_picture(number).captions()[0].contains("closed")
+      is_closed = saved.picture(number).captions()[0].contains("closed")
       if not is_closed or number == 3 { kept.push(number) }
     }
   })
@@ -1056,9 +1051,9 @@ test "with any hours and options, the time-lapse ends on the moment that the tim
     printed = run_command(if skips_closed { "{command} --skip-closed" } else { command }).stdout
     ending = ending_of(printed)
 
-    saved = frames_in("show")
-    expect not saved.is_empty()
-    heading = Picture(saved[saved.size - 1]).captions()[0]
+    saved = time_lapse_in("show")
+    expect not saved.frames.is_empty()
+    heading = saved.picture(saved.frames.size - 1).captions()[0]
     expect heading.ends_with(" {ending.melted} melted {ending.caption()}")
   })
 }
@@ -1082,8 +1077,9 @@ test "with any hours, a held find's lane says SEEN if the timeline does, and oth
   with_tool(() => {
     write_file("drawing", drawn)
     printed = run_command("drawing --out show --frames 6 --scale 1").stdout
+    saved = time_lapse_in("show")
     for number in 0..6 {
-      lanes = copy saved_picture(number).captions()[1..]
+      lanes = copy saved.picture(number).captions()[1..]
       for lane, name in ["Coin", "Shell"] {
         if lanes[lane].ends_with(" hidden") or lanes[lane].contains(" free ") { continue }
 
@@ -1101,8 +1097,9 @@ test "an earlier run's frames don't follow those that --skip-closed saves, even 
   with_tool(() => {
     write_file("days", "cell: 20 mm\nopen: 10:00 to 10:30\nstart: {start}\npicture:\n#\n=")
     command = "days --out show --frames 4 --scale 1 --until 1h"
-    expect run_command(command).exit_code == 0 and frames_in("show").size == 4
-    expect run_command("{command} --skip-closed").exit_code == 0 and frames_in("show").size == saved
+    expect run_command(command).exit_code == 0 and time_lapse_in("show").frames.size == 4
+    expect run_command("{command} --skip-closed").exit_code == 0
+      and time_lapse_in("show").frames.size == saved
   })
 }
 
@@ -1111,13 +1108,14 @@ test "a folder's name can end in /." with scenarios {
     write_file("days", two_days)
     expect run_command("days --out show/. --frames 3")
       == CommandResult { stdout: two_days_timeline }
-    expect frames_in("show").size == 3 and read_file("show/timeline.txt") == two_days_timeline
+    saved = time_lapse_in("show")
+    expect saved.frames.size == 3 and saved.timeline == two_days_timeline
 
     write_file("warm", warm_night)
     expect run_command("warm --out shows/today/./. --frames 2 --skip-closed")
       == CommandResult { stdout: "{warm_night_timeline}Frames: 2 saved, 0 left out.\n" }
-    expect frames_in("shows/today").size == 2
-    expect read_file("shows/today/timeline.txt") == warm_night_timeline
+    nested = time_lapse_in("shows/today")
+    expect nested.frames.size == 2 and nested.timeline == warm_night_timeline
   })
 }
 
@@ -1129,8 +1127,8 @@ test "however a folder is spelled, a run does the same" with scenarios {
     options = "--frames 2 --scale 1 --until 1h"
     expect run_command("pair --out {name}{ending} {options}")
       == run_command("pair --out plain {options}")
-    expect frames_in(folder) == frames_in("plain") and frames_in(folder).size == 2
-    expect read_file("{folder}/timeline.txt") == read_file("plain/timeline.txt")
+    saved = time_lapse_in(folder)
+    expect saved == time_lapse_in("plain") and saved.frames.size == 2
   })
 }
 
@@ -1149,27 +1147,23 @@ test "a run that fails partway leaves no timeline beside its frames" with scenar
   })
 }
 
-// The timeline, and the first three frames.
-fn saved_files() -> List<List<u8>?> {
-  [read_file_bytes("show/timeline.txt"), saved_frame(0), saved_frame(1), saved_frame(2)]
-}
-
 test "a power cut just after a run loses none of its frames" with scenarios {
   with_tool(() => {
     expect run_command("pair --out show --frames 3 --scale 1").exit_code == 0
-    before = saved_files()
+    before = time_lapse_in("show")
     power_loss()
-    expect saved_files().map(file => file?.size) == before.map(file => file?.size)
-    expect saved_files() == before
+    after = time_lapse_in("show")
+    expect after.frames.map(file => file.size) == before.frames.map(file => file.size)
+    expect after == before
   })
 }
 
-// Saves a time-lapse by each command in turn, and returns the files that each left.
-fn whole_time_lapses(commands: [Str]) -> List<List<List<u8>?>> {
-  var wholes = List<List<List<u8>?>>()
+// Saves a time-lapse by each command in turn, and returns what each left.
+fn whole_time_lapses(commands: [Str]) -> List<TimeLapse> {
+  var wholes = List<TimeLapse>()
   for command in commands {
     expect run_command(command).exit_code == 0
-    wholes.push(saved_files())
+    wholes.push(time_lapse_in("show"))
   }
 
   wholes
@@ -1183,8 +1177,8 @@ test "whatever fails, a timeline is only ever beside all of its own frames" with
     wholes = whole_time_lapses([short_run, long_run])
     outcome = simulate(() => run_command(short_run))
     power_loss()
-    expect read_file("show/timeline.txt") is none or wholes.has(saved_files())
-    expect outcome.exit_code != 0 or saved_files() == wholes[0]
+    expect read_file("show/timeline.txt") is none or wholes.has(time_lapse_in("show"))
+    expect outcome.exit_code != 0 or time_lapse_in("show") == wholes[0]
   })
 }
 
@@ -1198,17 +1192,14 @@ test "so it is when frames are left out" with scenarios {
     wholes = whole_time_lapses([skipping_run, long_run])
     outcome = simulate(() => run_command(skipping_run))
     power_loss()
-    expect read_file("show/timeline.txt") is none or wholes.has(saved_files())
-    expect outcome.exit_code != 0 or saved_files() == wholes[0]
+    expect read_file("show/timeline.txt") is none or wholes.has(time_lapse_in("show"))
+    expect outcome.exit_code != 0 or time_lapse_in("show") == wholes[0]
   })
 }
 
-// Whether the folder's frames are the first few of one of `wholes`, which may be none or all.
-fn has_start_of_one(wholes: [List<List<u8>?>]) -> Bool {
-  frames = copy saved_files()[1..]
-  count = frames.count(file => file is not none)
-  wholes.any(whole => whole[1..][..count] == frames[..count])
-    and frames[count..].all(file => file is none)
+// Whether its frames are the first few of `whole`, which may be none or all.
+fn is_start_of(left: TimeLapse, whole: TimeLapse) -> Bool {
+  left.frames == whole.frames.first_items(left.frames.size)
 }
 
 test "however a run ends, the folder's frames are all from one run, with no gaps" with scenarios {
@@ -1217,10 +1208,10 @@ test "however a run ends, the folder's frames are all from one run, with no gaps
     write_file("early", early)
     wholes = whole_time_lapses([later, earlier])
     _ = simulate(() => run_command(later))
-    expect has_start_of_one(wholes)
+    expect wholes.any(whole => is_start_of(time_lapse_in("show"), whole))
     power_loss()
-    expect has_start_of_one(wholes)
-    expect read_file("show/timeline.txt") is none or wholes.has(saved_files())
+    expect wholes.any(whole => is_start_of(time_lapse_in("show"), whole))
+    expect read_file("show/timeline.txt") is none or wholes.has(time_lapse_in("show"))
   })
 }
 
@@ -1230,15 +1221,15 @@ test "Ctrl-C leaves the first few new frames, and none of the earlier run's afte
     options = "--frames 20 --scale 1 --until 2h"
     expect run_command("trio --out show {options}").exit_code == 0
     expect run_command("pair --out whole {options}").exit_code == 0
-    whole = frames_in("whole")
+    whole = time_lapse_in("whole").frames
 
     process = start_command("pair --out show {options}")
-    while saved_frame(2) != whole[2] and process.exit_code() is none { wait(5ms) }
+    while frame_in("show", 2) != whole[2] and process.exit_code() is none { wait(5ms) }
     process.signal(:int)
     expect process.wait_for_exit(1m) == 130
-    left = frames_in("show")
-    expect 3 <= left.size < 20
-    expect left == whole[..left.size] and read_file("show/timeline.txt") is none
+    left = time_lapse_in("show")
+    expect 3 <= left.frames.size < 20
+    expect left.frames == whole[..left.frames.size] and left.timeline is none
   })
 }
 
@@ -1250,7 +1241,7 @@ test "a run that starts while another is saving doesn't mix their frames" with s
     wait(50ms)
     expect read_file("show/timeline.txt") is none
     expect run_command(short_run).exit_code == 0 and first.wait_for_exit(1m) == 0
-    expect wholes.has(saved_files())
+    expect wholes.has(time_lapse_in("show"))
   })
 }
 
@@ -1262,7 +1253,7 @@ test "however two runs overlap, the folder ends up as if one had come first" wit
 test "a disk that has no locks can still be saved to" with scenarios {
   with_tool(() => {
     main_host().edit_disk(disk => { disk.has_flock = false })
-    expect run_command(short_run).exit_code == 0 and saved_frame(1) is not none
+    expect run_command(short_run).exit_code == 0 and time_lapse_in("show").frames.size == 2
   })
 }
 
@@ -1286,9 +1277,9 @@ test "a run that's refused for the drawing's sake leaves the earlier time-lapse 
   with_tool(() => {
     expect run_command(long_run).exit_code == 0
     write_file("show/{name}", pair)
-    before = saved_files()
+    before = time_lapse_in("show")
     expect run_command("show/{name} --out show --frames 2 --scale 1").exit_code == 3
-    expect saved_files() == before and read_file("show/{name}") == pair
+    expect time_lapse_in("show") == before and read_file("show/{name}") == pair
   })
 }
 
