@@ -1172,46 +1172,43 @@ fn whole_time_lapses(commands: [Str]) -> List<TimeLapse> {
 const short_run = "pair --out show --frames 2 --scale 1 --until 1h"
 const long_run = "trio --out show --frames 3 --scale 1 --until 2h"
 
-test "whatever fails, a timeline is only ever beside all of its own frames" with scenarios {
-  with_tool(() => {
-    wholes = whole_time_lapses([short_run, long_run])
-    outcome = simulate(() => run_command(short_run))
-    power_loss()
-    expect read_file("show/timeline.txt") is none or wholes.has(time_lapse_in("show"))
-    expect outcome.exit_code != 0 or time_lapse_in("show") == wholes[0]
-  })
+// Whether its frames are the first few of one of `wholes`, which may be none or all.
+fn is_start_of_one(left: TimeLapse, wholes: [TimeLapse]) -> Bool {
+  wholes.any(whole => left.frames == whole.frames.first_items(left.frames.size))
 }
 
-// Its first frame is left out, so its two others replace two of the long run's three.
-const early = "cell: 20 mm\nopen: 10:00 to 17:00\nstart: 9:45\npicture:\n#\n="
-const skipping_run = "early --out show --frames 3 --scale 1 --until 1h --skip-closed"
+// Runs `later` over what `earlier` saved, with kills and disk faults, and then cuts the power.
+// Whatever fails, the frames have to be all from one run, with no gaps. A timeline may only be
+// beside all of its own frames, and a run that says it succeeded has to have saved everything.
+fn expect_no_fault_to_mix(earlier: Str, later: Str) {
+  wholes = whole_time_lapses([later, earlier])
+  outcome = simulate(() => run_command(later))
+  expect is_start_of_one(time_lapse_in("show"), wholes)
 
-test "so it is when frames are left out" with scenarios {
-  with_tool(() => {
-    write_file("early", early)
-    wholes = whole_time_lapses([skipping_run, long_run])
-    outcome = simulate(() => run_command(skipping_run))
-    power_loss()
-    expect read_file("show/timeline.txt") is none or wholes.has(time_lapse_in("show"))
-    expect outcome.exit_code != 0 or time_lapse_in("show") == wholes[0]
-  })
+  power_loss()
+  left = time_lapse_in("show")
+  expect is_start_of_one(left, wholes)
+  expect left.timeline is none or wholes.has(left)
+  expect outcome.exit_code != 0 or left == wholes[0]
 }
 
-// Whether its frames are the first few of `whole`, which may be none or all.
-fn is_start_of(left: TimeLapse, whole: TimeLapse) -> Bool {
-  left.frames == whole.frames.first_items(left.frames.size)
+test "whatever fails, a shorter time-lapse isn't mixed with the one that it replaces"
+    with scenarios {
+  with_tool(() => expect_no_fault_to_mix(earlier: long_run, later: short_run))
 }
 
-test "however a run ends, the folder's frames are all from one run, with no gaps" with scenarios {
-  (earlier, later) = each((long_run, short_run), (short_run, long_run), (long_run, skipping_run))
+test "whatever fails, a longer time-lapse isn't mixed with the one that it replaces"
+    with scenarios {
+  with_tool(() => expect_no_fault_to_mix(earlier: short_run, later: long_run))
+}
+
+// The first of its three frames is left out, so it saves one fewer than the long run did.
+test "whatever fails, a time-lapse with frames left out isn't mixed with the one that it replaces"
+    with scenarios {
   with_tool(() => {
-    write_file("early", early)
-    wholes = whole_time_lapses([later, earlier])
-    _ = simulate(() => run_command(later))
-    expect wholes.any(whole => is_start_of(time_lapse_in("show"), whole))
-    power_loss()
-    expect wholes.any(whole => is_start_of(time_lapse_in("show"), whole))
-    expect read_file("show/timeline.txt") is none or wholes.has(time_lapse_in("show"))
+    write_file("early", "cell: 20 mm\nopen: 10:00 to 17:00\nstart: 9:45\npicture:\n#\n=")
+    skipping_run = "early --out show --frames 3 --scale 1 --until 1h --skip-closed"
+    expect_no_fault_to_mix(earlier: long_run, later: skipping_run)
   })
 }
 
