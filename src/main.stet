@@ -1,5 +1,5 @@
 // thaw DRAWING [--out FOLDER]
-part wanted_output
+part output_folder, time_lapse, wanted_output
 
 import cli
 import io
@@ -54,120 +54,6 @@ fn read_drawing(options: Options) -> Drawing {
   drawing.parse(text) catch e {
     fail Failure.bad_drawing("{file.text()}:{e.line}: {e.message}")
   }
-}
-
-// In a Path, a final /. turns into a marker when a name is added, which makes that name invalid.
-// With a slash after it, it's dropped as the Path is made.
-fn folder_of(out: cli.File) -> Path {
-  if out.text().ends_with("/.") { "{out.setting()}/" } else { out.path() }
-}
-
-fn frame_name(number: Int) -> Text { "frame-{number.zero_pad(4)}.ppm" }
-
-// The number in a name that `frame_name` could have made.
-fn frame_number(name: Str) -> Int? {
-  number = try name.trim_prefix("frame-").trim_suffix(".ppm").to_int()
-  if 0 <= number < 10_000 and name == frame_name(number) { number } else { none }
-}
-
-// Frames are evenly spaced, from the start to `total`.
-fn frame_time(total: Duration, number: Int, count: FrameCount) -> Duration {
-  // `total * number` would be clamped to the longest Duration.
-  micros = total.micros().mul_div(number, count - 1, :floor) else panic("it's no more than `total`")
-  micros * 1us
-}
-
-// The disk is asked about each file, since it may know one file by several names.
-fn spare_drawing(file: Path, options: Options) {
-  if io.is_same_file(options.drawing.path(), file) {
-    fail Failure.unwritable("the output would be saved over the drawing")
-  }
-}
-
-// Removes an earlier run's timeline, and then its frames from the last to the first. Each removal
-// is durable before the next begins, so wherever this stops, the frames that are left have no gap.
-fn remove_time_lapse(folder: Path, options: Options) {
-  // It removes nothing else, and never the drawing.
-  claim before io.remove(file, _) { is_output_file(folder, file) }
-  claim before io.remove(file, _) { io.is_same_file(options.drawing.path(), file) returned false }
-
-  // Names are listed in order, and so the numbers are.
-  numbers = io.list_names(folder).filter_map(name => frame_number(name))
-  timeline_file: Path = "{folder}/timeline.txt"
-
-  // A run that's refused for the drawing's sake leaves everything as it was.
-  spare_drawing(timeline_file, options)
-  for at, number in numbers {
-    invariant every checked in numbers[..at] {
-      io.is_same_file(options.drawing.path(), frame_file(folder, checked)) returned false
-    }
-
-    spare_drawing("{folder}/{frame_name(number)}", options)
-  }
-
-  io.remove(timeline_file)
-  for number in reverse numbers { io.remove("{folder}/{frame_name(number)}") }
-}
-
-// The frames can't be spaced until it's known when the melt ends, so this melts the block again.
-// Returns how many it saved.
-fn save_frames(folder: Path, drawn: Drawing, outcome: Exhibit, options: Options) -> Size {
-  // Each frame that's wanted is saved, under the next number, and nothing else is.
-  claim if succeeds {
-    has_saved_wanted(folder, drawn, outcome.block.elapsed, options, options.frames)
-      and result == wanted_before(drawn, outcome.block.elapsed, options, options.frames)
-      and io.save.calls.size == result
-  }
-
-  // Whatever is left out, the time-lapse has its ending.
-  claim if succeeds {
-    has_saved_ending(folder, drawn, outcome.block.elapsed, options, result - 1)
-  }
-
-  claim io.remove never called
-
-  scale = options.scale else frame.fitting_scale(drawn)
-  total = outcome.block.elapsed
-  var replay = Exhibit.new(drawn), saved = 0
-  for number in 0..options.frames {
-    invariant identical(some(replay), melt_at(drawn, total, options.frames, number - 1))
-    invariant has_saved_wanted(folder, drawn, total, options, number)
-    invariant saved == wanted_before(drawn, total, options, number)
-    invariant io.save.calls.size == saved
-    invariant number < options.frames or has_saved_ending(folder, drawn, total, options, saved - 1)
-
-    replay.run_until(frame_time(total, number, options.frames))
-    is_last = number == options.frames - 1
-    if options.skip_closed and not replay.block.is_open and not is_last { continue }
-
-    picture = frame.render(drawn, replay, total, scale)
-    file: Path = "{folder}/{frame_name(saved)}"
-    spare_drawing(file, options)
-    io.save(file, picture.to_ppm())
-    saved += 1
-  }
-
-  saved
-}
-
-// Runs that save to the same folder take turns, unless its disk has no locks.
-fn wait_for_turn(folder: Path) -> io.Lock? {
-  some(io.lock("{folder}/")) catch io.Error { reason: :unsupported, .. } { none }
-}
-
-// The timeline goes first and comes back last, so a folder that has one holds a whole time-lapse.
-// Returns how many frames it saved.
-fn save_all(folder: Path, drawn: Drawing, outcome: Exhibit, options: Options) -> Size {
-  // Nothing is saved until the earlier run's files have gone, and nothing is removed after that.
-  claim before io.save(_, _, _) { remove_time_lapse(folder, options) returned _ }
-  claim before io.remove(_, _) { io.save never called }
-
-  io.make_folders(folder)
-  _turn = wait_for_turn(folder)
-  remove_time_lapse(folder, options)
-  saved = save_frames(folder, drawn, outcome, options)
-  io.save("{folder}/timeline.txt", timeline.report(drawn, outcome))
-  saved
 }
 
 fn run(options: Options) {

@@ -1,0 +1,54 @@
+// Looks after the output folder. It names the files, takes turns with other runs, clears away an
+// earlier time-lapse and keeps the drawing safe.
+part of main
+
+// In a Path, a final /. turns into a marker when a name is added, which makes that name invalid.
+// With a slash after it, it's dropped as the Path is made.
+fn folder_of(out: cli.File) -> Path {
+  if out.text().ends_with("/.") { "{out.setting()}/" } else { out.path() }
+}
+
+fn frame_name(number: Int) -> Text { "frame-{number.zero_pad(4)}.ppm" }
+
+// The number in a name that `frame_name` could have made.
+fn frame_number(name: Str) -> Int? {
+  number = try name.trim_prefix("frame-").trim_suffix(".ppm").to_int()
+  if 0 <= number < 10_000 and name == frame_name(number) { number } else { none }
+}
+
+// The disk is asked about each file, since it may know one file by several names.
+fn spare_drawing(file: Path, options: Options) {
+  if io.is_same_file(options.drawing.path(), file) {
+    fail Failure.unwritable("the output would be saved over the drawing")
+  }
+}
+
+// Removes an earlier run's timeline, and then its frames from the last to the first. Each removal
+// is durable before the next begins, so wherever this stops, the frames that are left have no gap.
+fn remove_time_lapse(folder: Path, options: Options) {
+  // It removes nothing else, and never the drawing.
+  claim before io.remove(file, _) { is_output_file(folder, file) }
+  claim before io.remove(file, _) { io.is_same_file(options.drawing.path(), file) returned false }
+
+  // Names are listed in order, and so the numbers are.
+  numbers = io.list_names(folder).filter_map(name => frame_number(name))
+  timeline_file: Path = "{folder}/timeline.txt"
+
+  // A run that's refused for the drawing's sake leaves everything as it was.
+  spare_drawing(timeline_file, options)
+  for at, number in numbers {
+    invariant every checked in numbers[..at] {
+      io.is_same_file(options.drawing.path(), frame_file(folder, checked)) returned false
+    }
+
+    spare_drawing("{folder}/{frame_name(number)}", options)
+  }
+
+  io.remove(timeline_file)
+  for number in reverse numbers { io.remove("{folder}/{frame_name(number)}") }
+}
+
+// Runs that save to the same folder take turns, unless its disk has no locks.
+fn wait_for_turn(folder: Path) -> io.Lock? {
+  some(io.lock("{folder}/")) catch io.Error { reason: :unsupported, .. } { none }
+}
