@@ -11,9 +11,7 @@ import ./hours { is_open_at }
 import ./timeline
 
 type TimeLimit = Duration where it >= 0s, "can't be negative"
-
-// Frames are numbered with four digits, so that their names sort in order.
-type FrameCount = Int where 2 <= it <= 10_000
+type FrameCount = Int where 2 <= it <= max_frames
 
 // Melts the block of ice in DRAWING, and prints when each object appears and comes free.
 data Options {
@@ -79,7 +77,7 @@ fn run(options: Options) {
   outcome.run_until(options.until)
   var report = timeline.report(drawn, outcome)
   if options.out is some(out) {
-    saved = save_all(folder_of(out), drawn, outcome, options) catch io.Error(e) {
+    saved = save_all(folder_of(out), drawn, outcome, report, options) catch io.Error(e) {
       fail Failure.unwritable("{e}")
     }
 

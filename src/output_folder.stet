@@ -2,18 +2,25 @@
 // earlier time-lapse and keeps the drawing safe.
 part of main
 
+// Frames are numbered with four digits, so that their names sort in order.
+const max_frames = 10_000
+
 // In a Path, a final /. turns into a marker when a name is added, which makes that name invalid.
 // With a slash after it, it's dropped as the Path is made.
 fn folder_of(out: cli.File) -> Path {
   if out.text().ends_with("/.") { "{out.setting()}/" } else { out.path() }
 }
 
+fn timeline_path(folder: Path) -> Path { "{folder}/timeline.txt" }
+
+fn frame_path(folder: Path, number: Int) -> Path { "{folder}/{frame_name(number)}" }
+
 fn frame_name(number: Int) -> Text { "frame-{number.zero_pad(4)}.ppm" }
 
 // The number in a name that `frame_name` could have made.
 fn frame_number(name: Str) -> Int? {
   number = try name.trim_prefix("frame-").trim_suffix(".ppm").to_int()
-  if 0 <= number < 10_000 and name == frame_name(number) { number } else { none }
+  if 0 <= number < max_frames and name == frame_name(number) { number } else { none }
 }
 
 // The disk is asked about each file, since it may know one file by several names.
@@ -32,20 +39,19 @@ fn remove_time_lapse(folder: Path, options: Options) {
 
   // Names are listed in order, and so the numbers are.
   numbers = io.list_names(folder).filter_map(name => frame_number(name))
-  timeline_file: Path = "{folder}/timeline.txt"
 
   // A run that's refused for the drawing's sake leaves everything as it was.
-  spare_drawing(timeline_file, options)
+  spare_drawing(timeline_path(folder), options)
   for at, number in numbers {
     invariant every checked in numbers[..at] {
       io.is_same_file(options.drawing.path(), frame_file(folder, checked)) returned false
     }
 
-    spare_drawing("{folder}/{frame_name(number)}", options)
+    spare_drawing(frame_path(folder, number), options)
   }
 
-  io.remove(timeline_file)
-  for number in reverse numbers { io.remove("{folder}/{frame_name(number)}") }
+  io.remove(timeline_path(folder))
+  for number in reverse numbers { io.remove(frame_path(folder, number)) }
 }
 
 // Runs that save to the same folder take turns, unless its disk has no locks.

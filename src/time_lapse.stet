@@ -3,7 +3,7 @@ part of main
 
 // The timeline goes first and comes back last, so a folder that has one holds a whole time-lapse.
 // Returns how many frames it saved.
-fn save_all(folder: Path, drawn: Drawing, outcome: Exhibit, options: Options) -> Size {
+fn save_all(folder: Path, drawn: Drawing, outcome: Exhibit, report: Str, options: Options) -> Size {
   // Nothing is saved until the earlier run's files have gone, and nothing is removed after that.
   claim before io.save(_, _, _) { remove_time_lapse(folder, options) returned _ }
   claim before io.remove(_, _) { io.save never called }
@@ -12,7 +12,7 @@ fn save_all(folder: Path, drawn: Drawing, outcome: Exhibit, options: Options) ->
   _turn = wait_for_turn(folder)
   remove_time_lapse(folder, options)
   saved = save_frames(folder, drawn, outcome, options)
-  io.save("{folder}/timeline.txt", timeline.report(drawn, outcome))
+  io.save(timeline_path(folder), report)
   saved
 }
 
@@ -48,7 +48,7 @@ fn save_frames(folder: Path, drawn: Drawing, outcome: Exhibit, options: Options)
     if options.skip_closed and not replay.block.is_open and not is_last { continue }
 
     picture = frame.render(drawn, replay, total, scale)
-    file: Path = "{folder}/{frame_name(saved)}"
+    file = frame_path(folder, saved)
     spare_drawing(file, options)
     io.save(file, picture.to_ppm())
     saved += 1

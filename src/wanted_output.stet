@@ -76,6 +76,8 @@ fn picture_of(drawn: Drawing, melt: Exhibit, total: Duration, scale: frame.Scale
   frame.render(drawn, melt, total, scale else frame.fitting_scale(drawn)).to_ppm()
 }
 
+// The paths and the limit are spelled out again here, and not taken from output_folder.stet, so
+// that a slip in those doesn't change what's claimed.
 fn frame_file(folder: Path, number: Int) -> Path { "{folder}/{frame_name(number)}" }
 
 fn timeline_in(folder: Path) -> Path { "{folder}/timeline.txt" }
