@@ -5,8 +5,9 @@ part of main
 // Frames are numbered with four digits, so that their names sort in order.
 const max_frames = 10_000
 
-// In a Path, a final /. turns into a marker when a name is added, which makes that name invalid.
-// With a slash after it, it's dropped as the Path is made.
+// A Path uses /./ to mark where a name that came from data begins. Adding a file's name to "show/."
+// would make a stray mark of that kind, and the Path would be invalid. "show/./" is safe, since
+// that ending is dropped as the Path is made.
 fn folder_of(out: cli.File) -> Path {
   if out.text().ends_with("/.") { "{out.setting()}/" } else { out.path() }
 }

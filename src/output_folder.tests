@@ -178,12 +178,13 @@ test "the drawing is never saved over" with scenarios {
   })
 }
 
-test "nor is it on a disk that ignores case, as a Mac's does" with scenarios {
+test "the drawing isn't saved over on a disk that ignores case, as a Mac's does" with scenarios {
+  name = each("Timeline.txt", "Frame-0000.ppm", "Frame-0001.ppm")
   with_tool(() => {
     main_host().edit_disk(disk => { disk.ignores_case = true })
-    write_file("show/Timeline.txt", pair)
-    outcome = run_command("show/Timeline.txt --out show --frames 2 --scale 1")
-    expect read_file("show/Timeline.txt") == pair and outcome.exit_code == 3
+    write_file("show/{name}", pair)
+    outcome = run_command("show/{name} --out show --frames 2 --scale 1")
+    expect read_file("show/{name}") == pair and outcome.exit_code == 3
   })
 }
 

@@ -49,6 +49,9 @@ fn save_frames(folder: Path, drawn: Drawing, outcome: Exhibit, options: Options)
 
     picture = frame.render(drawn, replay, total, scale)
     file = frame_path(folder, saved)
+
+    // Clearing the folder looked only at names that are spelled just as a frame's. On a disk that
+    // ignores case, a drawing called Frame-0000.ppm is still there, and may be this very file.
     spare_drawing(file, options)
     io.save(file, picture.to_ppm())
     saved += 1
