@@ -5,7 +5,8 @@
 import shading { Rgb, white }
 import ./canvas { Area, Canvas, color }
 import ./drawing { Drawing }
-import ./exhibit { Exhibit, Fate }
+import ./exhibit { Exhibit }
+import ./fate { Fate }
 import ./font
 import ./hours { Hours, is_open_at }
 import ./scene

@@ -1,4 +1,4 @@
-import ./exhibit { Milestone }
+import ./fate { Milestone }
 
 fn at(time: Duration) -> Milestone { Milestone { time, melted_ice: 0 } }
 

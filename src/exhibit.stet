@@ -1,39 +1,11 @@
 // Watches the block melt, and notes when each object appears, comes free and is picked up.
 import ./air
 import ./block { Block }
+import ./contact { is_any_part_reached, is_sealed_in, is_touched, touches_ice }
 import ./drawing { Drawing }
-import ./grid { Grid, Matter }
+import ./fate { Fate, Milestone, is_in_order, keeps_notes }
+import ./grid { Grid }
 import ./hours { is_open_at }
-
-// When something happened, and how many cells of ice had melted by then.
-pub data Milestone { time: Duration, melted_ice: Size }
-
-pub type Fate =
-  | hidden
-  | showing(appeared: Milestone)
-  | free(appeared: Milestone, released: Milestone)
-  | taken(appeared: Milestone, released: Milestone, picked_up: Milestone)
-
-pub fn Fate.appearance(self) -> Milestone? {
-  match self {
-    :hidden => none
-    :showing(appeared) | :free(appeared, _) | :taken(appeared, _, _) => appeared
-  }
-}
-
-pub fn Fate.release(self) -> Milestone? {
-  match self {
-    :hidden | :showing(_) => none
-    :free(_, released) | :taken(_, released, _) => released
-  }
-}
-
-pub fn Fate.pickup(self) -> Milestone? {
-  match self {
-    :hidden | :showing(_) | :free(..) => none
-    :taken(_, _, picked_up) => picked_up
-  }
-}
 
 // `fates` has an item for each of the drawing's objects.
 pub type Exhibit {
@@ -91,35 +63,10 @@ fn milestone_of(block: Block) -> Milestone {
   Milestone { time: block.elapsed, melted_ice: block.melted_ice }
 }
 
-spec fn is_no_later(first: Milestone, second: Milestone) -> Bool {
-  first.time <= second.time and first.melted_ice <= second.melted_ice
-}
-
 // Whether nothing has melted since then, and nothing has been picked up then or since.
 spec fn is_undisturbed(since: Milestone, block: Block, fates: [Fate]) -> Bool {
   since.melted_ice == block.melted_ice and every fate in fates {
     if fate.pickup() is some(picked_up) { picked_up.time < since.time }
-  }
-}
-
-spec fn is_in_order(fate: Fate, now: Milestone) -> Bool {
-  match fate {
-    :hidden => true
-    :showing(appeared) => is_no_later(appeared, now)
-    :free(appeared, released) => is_no_later(appeared, released) and is_no_later(released, now)
-    :taken(appeared, released, picked_up) => {
-      is_no_later(appeared, released)
-        and is_no_later(released, picked_up)
-        and is_no_later(picked_up, now)
-    }
-  }
-}
-
-spec fn keeps_notes(before: [Fate], after: [Fate]) -> Bool {
-  after.size == before.size and every object, was in before {
-    (was.appearance() is none or after[object].appearance() == was.appearance())
-      and (was.release() is none or after[object].release() == was.release())
-      and (was.pickup() is none or after[object].pickup() == was.pickup())
   }
 }
 
@@ -305,69 +252,4 @@ fn observe(block: Block, fates: [Fate]) -> List<Fate> {
     is_held = not (is_loose[object] and is_any_part_reached(block.grid, object, unsealed))
     fates[object].next(now, is_bare, is_held)
   })
-}
-
-fn Fate.next(self, now: Milestone, is_bare: Bool, is_held: Bool) -> Fate {
-  match self {
-    :hidden if not is_held => :free(now, now)
-    :hidden if is_bare => :showing(now)
-    :showing(appeared) if not is_held => :free(appeared, now)
-    else => self
-  }
-}
-
-fn is_any_part_reached(grid: Grid, object: Size, is_reached: [Bool]) -> Bool {
-  for index, cell in grid.cells {
-    if cell.matter == :object(object) and is_reached[index] { return true }
-  }
-
-  false
-}
-
-// Whether there's no way from the object to the room that avoids ice.
-spec fn is_sealed_in(grid: Grid, object: Int) -> Bool {
-  every index, cell in grid.cells {
-    if cell.matter is :object(found) and found == object { not air.has_way_out(grid, index) }
-  }
-}
-
-// Whether any cell of ice shares a side or a corner with any cell of the object.
-spec fn touches_ice(grid: Grid, object: Int) -> Bool {
-  any y in 0..grid.height {
-    any x in 0..grid.width {
-      grid.matter_at(x, y) is :object(found) and found == object and is_near_ice(grid, x, y)
-    }
-  }
-}
-
-spec fn is_near_ice(grid: Grid, x: Int, y: Int) -> Bool {
-  any ice_y in 0..grid.height {
-    any ice_x in 0..grid.width {
-      grid.matter_at(ice_x, ice_y) is :ice and (ice_x - x).abs() <= 1 and (ice_y - y).abs() <= 1
-    }
-  }
-}
-
-fn is_touched(grid: Grid, object: Size) -> Bool {
-  claim result == touches_ice(grid, object)
-
-  for y in 0..grid.height {
-    for x in 0..grid.width {
-      if grid.matter_at(x, y) == :object(object) and has_ice_around(grid, x, y) { return true }
-    }
-  }
-
-  false
-}
-
-fn has_ice_around(grid: Grid, x: Size, y: Size) -> Bool {
-  claim result == is_near_ice(grid, x, y)
-
-  for near_y in y - 1..y + 2 {
-    for near_x in x - 1..x + 2 {
-      if grid.matter_at(near_x, near_y) is :ice { return true }
-    }
-  }
-
-  false
 }

@@ -1,5 +1,6 @@
 import random
 import ./drawing
+import ./grid { Matter }
 import ./hours { Hours }
 import ./sketches
 

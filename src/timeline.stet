@@ -1,7 +1,8 @@
 // Writes down what happened, in order.
 import unicode
 import ./drawing { Drawing }
-import ./exhibit { Exhibit, Milestone }
+import ./exhibit { Exhibit }
+import ./fate { Milestone }
 import ./hours { Hours, is_open_at }
 
 type Event { milestone: Milestone, text: Text }
