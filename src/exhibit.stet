@@ -83,20 +83,19 @@ pub fn Exhibit.new(drawing: Drawing) -> Exhibit {
   claim not result.has_pickup_due()
   claim drawing.collects or is_fair_start(result)
 
-  var exhibit = set_out(drawing)
-  exhibit.collect()
+  var exhibit = new_before_pickups(drawing)
+  exhibit.pick_up_all_rounds()
   exhibit
 }
 
-// The start, before anything has been picked up.
-fn set_out(drawing: Drawing) -> Exhibit {
+fn new_before_pickups(drawing: Drawing) -> Exhibit {
   claim result.fates.size == drawing.objects.size
   claim result.collects == drawing.collects and result.block.hours == drawing.hours
   claim every fate in result.fates { fate is not :taken(..) }
   claim is_fair_start(result)
 
   block = Block.new(drawing)
-  fates = observe(block, List.filled(drawing.objects.size, Fate.hidden))
+  fates = judge_appearances_and_releases(block, List.filled(drawing.objects.size, Fate.hidden))
   Exhibit { block, fates, collects: drawing.collects }
 }
 
@@ -123,11 +122,11 @@ fn Exhibit.step(edit self) {
   claim if not (old self).has_pickup_due() { not @has_pickup_due() }
   claim @collects or is_fair_judgment(old @fates, @fates, @block)
 
-  if @melt() { @collect() }
+  if @step_before_pickups() { @pick_up_all_rounds() }
 }
 
-// A step, as far as its pickups. Returns whether the block's shape or the doors changed.
-fn Exhibit.melt(edit self) -> Bool {
+// Returns whether the block's shape or the doors changed.
+fn Exhibit.step_before_pickups(edit self) -> Bool {
   claim @block.elapsed == old @block.elapsed + (old @block).step_length()
   claim result or @has_pickup_due() == (old self).has_pickup_due()
   claim is_fair_judgment(old @fates, @fates, @block)
@@ -148,7 +147,7 @@ fn Exhibit.melt(edit self) -> Bool {
 
   was_open = @block.is_open
   has_melted = @block.step()
-  if has_melted { @fates = observe(@block, @fates) }
+  if has_melted { @fates = judge_appearances_and_releases(@block, @fates) }
   if @block.is_open != was_open { @door_changes.push(milestone_of(@block)) }
   has_melted or @block.is_open != was_open
 }
@@ -168,18 +167,18 @@ spec fn is_fair_judgment(before: [Fate], after: [Fate], block: Block) -> Bool {
   }
 }
 
-// One pickup can lead to another, at the same time.
-fn Exhibit.collect(edit self) {
+// One round of pickups can lead to another, at the same time.
+fn Exhibit.pick_up_all_rounds(edit self) {
   claim not @has_pickup_due()
   claim (old self).has_pickup_due() or identical(self, old self)
   claim @block.elapsed == old @block.elapsed and @door_changes == old @door_changes
 
-  while @pick_up() {}
+  while @pick_up_one_round() {}
 }
 
 // Picks up all the finds that qualify, together, and judges the rest again when they've fallen.
 // Returns whether there were any.
-fn Exhibit.pick_up(edit self) -> Bool {
+fn Exhibit.pick_up_one_round(edit self) -> Bool {
   claim result == (old self).has_pickup_due()
   claim result or identical(self, old self)
   claim @block.elapsed == old @block.elapsed and @door_changes == old @door_changes
@@ -203,22 +202,22 @@ fn Exhibit.pick_up(edit self) -> Bool {
   if not (@collects and @block.is_open) { return false }
 
   open_to_air = air.find_reached(@block.grid, :any_solid)
-  is_due = List.filled_by(@fates.size, object => {
+  is_chosen = List.filled_by(@fates.size, object => {
     @fates[object] is :free(..)
       and not is_touched(@block.grid, object)
       and is_any_part_reached(@block.grid, object, open_to_air)
   })
 
-  if not is_due.has(true) { return false }
+  if not is_chosen.has(true) { return false }
 
   now = milestone_of(@block)
   fates = List.filled_by(@fates.size, object => match @fates[object] {
-    :free(appeared, released) if is_due[object] => Fate.taken(appeared, released, now)
+    :free(appeared, released) if is_chosen[object] => Fate.taken(appeared, released, now)
     else => @fates[object]
   })
 
-  @block.remove(is_due)
-  @fates = observe(@block, fates)
+  @block.remove(is_chosen)
+  @fates = judge_appearances_and_releases(@block, fates)
   true
 }
 
@@ -237,7 +236,10 @@ spec fn Exhibit.has_pickup_due(self) -> Bool {
   any object in 0..@fates.size { @is_due(object) }
 }
 
-fn observe(block: Block, fates: [Fate]) -> List<Fate> {
+// Every appearance and release is decided here, from the block's present shape. An object is bare
+// if the room's air reaches it, loose if no ice touches it, and free if it's loose and not sealed
+// in.
+fn judge_appearances_and_releases(block: Block, fates: [Fate]) -> List<Fate> {
   is_loose = List.filled_by(fates.size, object => {
     fates[object].release() is none and not is_touched(block.grid, object)
   })
@@ -249,7 +251,7 @@ fn observe(block: Block, fates: [Fate]) -> List<Fate> {
   List.filled_by(fates.size, object => {
     if fates[object].release() is not none { return fates[object] }
     is_bare = is_any_part_reached(block.grid, object, open_to_air)
-    is_held = not (is_loose[object] and is_any_part_reached(block.grid, object, unsealed))
-    fates[object].next(now, is_bare, is_held)
+    is_free = is_loose[object] and is_any_part_reached(block.grid, object, unsealed)
+    fates[object].next(now, is_bare, is_free)
   })
 }

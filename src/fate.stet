@@ -30,11 +30,12 @@ pub fn Fate.pickup(self) -> Milestone? {
   }
 }
 
-pub fn Fate.next(self, now: Milestone, is_bare: Bool, is_held: Bool) -> Fate {
+// An object that comes free while it's hidden appears at that moment too.
+pub fn Fate.next(self, now: Milestone, is_bare: Bool, is_free: Bool) -> Fate {
   match self {
-    :hidden if not is_held => :free(now, now)
+    :hidden if is_free => :free(now, now)
     :hidden if is_bare => :showing(now)
-    :showing(appeared) if not is_held => :free(appeared, now)
+    :showing(appeared) if is_free => :free(appeared, now)
     else => self
   }
 }
