@@ -13,8 +13,6 @@ pub type Scale = Int where 1 <= it <= 32
 
 // Sizes are in pixels.
 const margin = 24
-const min_width = 640
-const min_width_with_hours = 760  // The heading then has more to say.
 const heading_height = 46
 const tray_height = 8
 const basin_height = 44
@@ -31,16 +29,32 @@ pub fn fitting_scale(drawing: Drawing) -> Scale {
   min(800 / drawing.grid.width, 480 / drawing.grid.height).clamp(1, 32)
 }
 
-// `cells` is where the grid is drawn.
-type Layout { width: Size, height: Size, scale: Scale, cells: Area, basin: Area, chart: Area }
+const closed_sign = "closed"
+
+// What the heading keeps room for. The sign's place is kept even while we're open, so that a long
+// title is always cut alike.
+table Heading   | min_frame_width: Size | longest_time: Str | sign_place: Text {
+  without_hours | 640                   | "100:00:00"       | ""
+  with_hours    | 760                   | "Day 10 00:00"    | "{closed_sign} "
+}
+
+type Layout {
+  width: Size,
+  height: Size,
+  scale: Scale,
+  heading: Heading,
+  cells: Area,  // where the grid is drawn
+  basin: Area,
+  chart: Area,
+}
 
 fn Layout.new(drawing: Drawing, scale: Scale) -> Layout {
   grid_width = drawing.grid.width * scale
   grid_height = drawing.grid.height * scale
-  narrowest = if drawing.hours is none { min_width } else { min_width_with_hours }
+  heading = if drawing.hours is none { Heading.without_hours } else { :with_hours }
 
   // Most video encoders need both sizes to be even.
-  width = max(grid_width + 2 * margin, narrowest).round_up(2)
+  width = max(grid_width + 2 * margin, heading.min_frame_width).round_up(2)
   cells = Area {
     x: (width - grid_width) / 2,
     y: heading_height + margin,
@@ -57,14 +71,14 @@ fn Layout.new(drawing: Drawing, scale: Scale) -> Layout {
   }
 
   height = (lanes.y + lanes.height + margin / 2).round_up(2)
-  Layout { width, height, scale, cells, basin, chart: lanes }
+  Layout { width, height, scale, heading, cells, basin, chart: lanes }
 }
 
 // `total` is how long the whole time-lapse lasts.
 pub fn render(drawing: Drawing, exhibit: Exhibit, total: Duration, scale: Scale) -> Canvas {
   layout = Layout(drawing, scale)
   var canvas = Canvas(layout.width, layout.height, panel_color)
-  draw_heading(edit canvas, drawing.title, exhibit)
+  draw_heading(edit canvas, layout.heading, drawing.title, exhibit)
   draw_scene(edit canvas, layout, Scene(drawing, exhibit, scale))
   draw_tray(edit canvas, layout)
   draw_heaters(edit canvas, layout, drawing, is_on: exhibit.block.is_open)
@@ -73,12 +87,11 @@ pub fn render(drawing: Drawing, exhibit: Exhibit, total: Duration, scale: Scale)
   canvas
 }
 
-fn draw_heading(edit canvas: Canvas, title: Str, exhibit: Exhibit) {
+fn draw_heading(edit canvas: Canvas, heading: Heading, title: Str, exhibit: Exhibit) {
   block = exhibit.block
   melted = timeline.percent(block.melted_ice, block.original_ice)
   time = timeline.caption(block.hours, block.elapsed)
-  time_width = if block.hours is none { "100:00:00".size } else { "Day 10 00:00".size }
-  progress = "{melted.pad_start(4)} melted {time.pad_start(time_width)}"
+  progress = "{melted.pad_start(4)} melted {time.pad_start(heading.longest_time.size)}"
   width = font.width(progress)
   right = Area {
     x: canvas.width - margin - width,
@@ -89,23 +102,23 @@ fn draw_heading(edit canvas: Canvas, title: Str, exhibit: Exhibit) {
 
   font.draw(edit canvas, progress, right, chart.dim_color)
 
-  // The sign's place is kept while we're open, so that a long title is always cut alike.
-  sign = Area { ..right, x: right.x - font.width("closed "), width: font.width("closed") }
+  sign = Area {
+    ..right,
+    x: right.x - font.width(heading.sign_place),
+    width: font.width(closed_sign),
+  }
+
   if not block.is_open { draw_closed_sign(edit canvas, sign) }
-  title_end = if block.hours is none { right.x } else { sign.x }
-  font.draw(
-    edit canvas,
-    title,
-    Area { ..right, x: margin, width: title_end - margin - font.advance },
-    shading.white,
-  )
+
+  left = Area { ..right, x: margin, width: sign.x - margin - font.advance }
+  font.draw(edit canvas, title, left, shading.white)
 }
 
 // It has the color of the lanes' closed stretches, and so is the key to them.
 fn draw_closed_sign(edit canvas: Canvas, area: Area) {
   board = Area { x: area.x - 6, y: area.y - 5, width: area.width + 10, height: area.height + 10 }
   canvas.fill(board, chart.closed_color)
-  font.draw(edit canvas, "closed", area, shading.white)
+  font.draw(edit canvas, closed_sign, area, shading.white)
 }
 
 fn draw_scene(edit canvas: Canvas, layout: Layout, scene: Scene) {
