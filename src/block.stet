@@ -1,5 +1,5 @@
 // The block as it melts, a step of time at a time.
-import ./drawing { Celsius, Conditions, Drawing, WarmSides }
+import ./drawing { Conditions, Drawing, WarmSides }
 import ./gravity
 import ./grid { Cell, Grid, Matter }
 import ./heat { Paths }
@@ -13,9 +13,7 @@ pub type Block {
   pub readonly original_ice: Size,
   pub readonly melted_ice: Size,
   pub readonly is_open: Bool,
-  pub readonly hours: Hours?,
-  conditions: Conditions,
-  warm_sides: WarmSides,
+  surroundings: Surroundings,
   paths: Paths,
 
   // These three have an item for each origin.
@@ -28,38 +26,43 @@ pub type Block {
   // Whenever a step begins, all that's left has a connection to the tray.
   claim gravity.is_at_rest(@grid)
   // The clock at a step's start says whether the whole step is open or closed.
-  claim @is_open == is_open_at(@hours, @elapsed)
+  claim @is_open == is_open_at(@surroundings.hours, @elapsed)
   // While we're open, heat flows by the block's present shape, with all of its warm sides. It comes
   // in only from the room, the tray and the warm sides.
   claim if @is_open {
-    @paths == surfaces.find_paths(@grid, @substances, @conditions, @warm_sides)
-      and surfaces.has_no_stray_path(@paths, @grid, @conditions)
+    @paths == surfaces.find_paths(
+      @grid, @substances, @surroundings.conditions, @surroundings.warm_sides,
+    ) and surfaces.has_no_stray_path(@paths, @grid, @surroundings.conditions)
   }
 
   // While we're closed, it flows as if none were drawn, and all around the block is the night.
-  claim if not @is_open and @hours is some(day) {
-    @paths == surfaces.find_paths(@grid, @substances, all_at(day.night, @conditions), WarmSides {})
-      and surfaces.has_no_stray_path(@paths, @grid, all_at(day.night, @conditions))
+  claim if not @is_open and @surroundings.hours is some(day) {
+    night = night_conditions(@surroundings.conditions, day)
+    @paths == surfaces.find_paths(@grid, @substances, night, WarmSides {})
+      and surfaces.has_no_stray_path(@paths, @grid, night)
       and every source in @paths.sources { source.temperature == day.night * heat.degree }
   }
 
-fn all_at(celsius: Celsius, conditions: Conditions) -> Conditions {
-  Conditions { ..conditions, room: celsius, warm: celsius }
-}
+// The drawing's settings for the heat, which never change.
+type Surroundings { conditions: Conditions, warm_sides: WarmSides, hours: Hours? }
 
-fn find_paths(
+// At night the warm sides are off.
+fn Surroundings.day_or_night_paths(
+  self,
   grid: Grid,
   substances: [Substance],
-  conditions: Conditions,
-  warm_sides: WarmSides,
-  hours: Hours?,
   is_open: Bool,
 ) -> Paths {
-  if not is_open and hours is some(day) {
-    return surfaces.find_paths(grid, substances, all_at(day.night, conditions), WarmSides {})
+  if not is_open and @hours is some(day) {
+    return surfaces.find_paths(grid, substances, night_conditions(@conditions, day), WarmSides {})
   }
 
-  surfaces.find_paths(grid, substances, conditions, warm_sides)
+  surfaces.find_paths(grid, substances, @conditions, @warm_sides)
+}
+
+// While we're closed, everything around the block is at the night's temperature.
+fn night_conditions(by_day: Conditions, hours: Hours) -> Conditions {
+  Conditions { ..by_day, room: hours.night, warm: hours.night }
 }
 
 // Anything that was drawn in mid-air has fallen before the clock starts.
@@ -67,8 +70,9 @@ pub fn Block.new(drawing: Drawing) -> Block {
   claim result.original_ice == drawing.grid.cells.count(cell => cell.matter is :ice)
   claim result.melted_ice == 0 and result.elapsed == 0s
   claim gravity.has_fallen(gravity.with_partings(drawing.grid), result.grid)
-  claim result.conditions == drawing.conditions and identical(result.warm_sides, drawing.warm_sides)
-  claim result.hours == drawing.hours
+  claim result.surroundings.conditions == drawing.conditions
+    and identical(result.surroundings.warm_sides, drawing.warm_sides)
+  claim result.hours() == drawing.hours
 
   substances = drawing.grid.cells.map(cell => match cell.matter {
     :ice | :air => substance.ice  // No path leads to air, so its substance is never used.
@@ -79,17 +83,19 @@ pub fn Block.new(drawing: Drawing) -> Block {
   var grid = drawing.grid
   gravity.settle(edit grid)
   is_open = is_open_at(drawing.hours, 0s)
+  surroundings = Surroundings {
+    conditions: drawing.conditions,
+    warm_sides: drawing.warm_sides,
+    hours: drawing.hours,
+  }
+
   Block {
     elapsed: 0s,
     original_ice: grid.cells.count(cell => cell.matter is :ice),
     melted_ice: 0,
     is_open,
-    hours: drawing.hours,
-    conditions: drawing.conditions,
-    warm_sides: drawing.warm_sides,
-    paths: find_paths(
-      grid, substances, drawing.conditions, drawing.warm_sides, drawing.hours, is_open,
-    ),
+    paths: surroundings.day_or_night_paths(grid, substances, is_open),
+    surroundings,
     heats: substances.map(each => heat.heat_at(each, drawing.conditions.ice)),
     temperatures: List.filled(substances.size, drawing.conditions.ice * heat.degree),
     substances,
@@ -105,7 +111,11 @@ pub fn Block.frozen_ice(self) -> Size {
 
 pub fn Block.has_ice(self) -> Bool { @melted_ice < @original_ice }
 
-pub fn Block.step_length(self) -> Duration { surfaces.step_length(@conditions.cell_size) }
+pub fn Block.hours(self) -> Hours? { @surroundings.hours }
+
+pub fn Block.step_length(self) -> Duration {
+  surfaces.step_length(@surroundings.conditions.cell_size)
+}
 
 // How far a cell of ice is on its way to melting, from 0 to 1.
 pub fn Block.thaw_of(self, cell: Cell) -> F64 {
@@ -131,8 +141,7 @@ pub fn Block.step(edit self) -> Bool {
   claim @heats.sum() == (old @heats).sum() + heat.heat_from((old @paths).sources, old @temperatures)
 
   // The surroundings stay as they were drawn, and so does what each cell is made of.
-  claim @conditions == old @conditions and identical(@warm_sides, old @warm_sides)
-  claim @hours == old @hours and @substances == old @substances
+  claim identical(@surroundings, old @surroundings) and @substances == old @substances
 
   // No part of an object or of the insulation is ever lost or doubled.
   claim every cell in (old @grid).cells {
@@ -156,10 +165,10 @@ pub fn Block.step(edit self) -> Bool {
     gravity.settle(edit @grid)
   }
 
-  is_open = is_open_at(@hours, @elapsed)
+  is_open = is_open_at(@surroundings.hours, @elapsed)
   if any_melted or is_open != @is_open {
     @is_open = is_open
-    @paths = find_paths(@grid, @substances, @conditions, @warm_sides, @hours, is_open)
+    @paths = @surroundings.day_or_night_paths(@grid, @substances, is_open)
   }
 
   any_melted
@@ -181,12 +190,11 @@ pub fn Block.remove(edit self, is_chosen: [Bool]) {
   claim @elapsed == old @elapsed and @is_open == old @is_open
   claim @melted_ice == old @melted_ice and @original_ice == old @original_ice
   claim @heats == old @heats and @temperatures == old @temperatures
-  claim @conditions == old @conditions and identical(@warm_sides, old @warm_sides)
-  claim @hours == old @hours and @substances == old @substances
+  claim identical(@surroundings, old @surroundings) and @substances == old @substances
 
   lift_out(edit @grid, is_chosen)
   gravity.settle(edit @grid)
-  @paths = find_paths(@grid, @substances, @conditions, @warm_sides, @hours, @is_open)
+  @paths = @surroundings.day_or_night_paths(@grid, @substances, @is_open)
 }
 
 fn lift_out(edit grid: Grid, is_chosen: [Bool]) {

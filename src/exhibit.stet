@@ -40,7 +40,7 @@ pub type Exhibit {
   claim every object, fate in @fates {
     if fate.pickup() is some(picked_up) {
       @collects
-        and is_open_at(@block.hours, picked_up.time)
+        and is_open_at(@block.hours(), picked_up.time)
         and @block.grid.amount_of(:object(object)) == 0
     }
   }
@@ -54,7 +54,7 @@ pub type Exhibit {
   claim every method { keeps_the_rest((old @block).grid, @block.grid, @fates) }
   // The settings stay as they were drawn.
   claim every method {
-    @collects == old @collects and @block.hours == old @block.hours
+    @collects == old @collects and @block.hours() == (old @block).hours()
   }
 
 fn milestone_of(block: Block) -> Milestone {
@@ -79,7 +79,7 @@ spec fn keeps_the_rest(before: Grid, after: Grid, fates: [Fate]) -> Bool {
 
 pub fn Exhibit.new(drawing: Drawing) -> Exhibit {
   claim result.fates.size == drawing.objects.size
-  claim result.collects == drawing.collects and result.block.hours == drawing.hours
+  claim result.collects == drawing.collects and result.block.hours() == drawing.hours
   claim not result.has_pickup_due()
   claim drawing.collects or is_fair_start(result)
 
@@ -90,7 +90,7 @@ pub fn Exhibit.new(drawing: Drawing) -> Exhibit {
 
 fn new_before_pickups(drawing: Drawing) -> Exhibit {
   claim result.fates.size == drawing.objects.size
-  claim result.collects == drawing.collects and result.block.hours == drawing.hours
+  claim result.collects == drawing.collects and result.block.hours() == drawing.hours
   claim every fate in result.fates { fate is not :taken(..) }
   claim is_fair_start(result)
 

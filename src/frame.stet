@@ -90,7 +90,7 @@ pub fn render(drawing: Drawing, exhibit: Exhibit, total: Duration, scale: Scale)
 fn draw_heading(edit canvas: Canvas, heading: Heading, title: Str, exhibit: Exhibit) {
   block = exhibit.block
   melted = timeline.percent(block.melted_ice, block.original_ice)
-  time = timeline.caption(block.hours, block.elapsed)
+  time = timeline.caption(block.hours(), block.elapsed)
   progress = "{melted.pad_start(4)} melted {time.pad_start(heading.longest_time.size)}"
   width = font.width(progress)
   right = Area {

@@ -43,7 +43,7 @@ spec fn has_saved_ending(
 
 // This is the only say that `--skip-closed` has.
 spec fn is_wanted(melt: Exhibit, number: Int, options: Options) -> Bool {
-  is_open_at(melt.block.hours, melt.block.elapsed)
+  is_open_at(melt.block.hours(), melt.block.elapsed)
     or number == options.frames - 1
     or not options.skip_closed
 }
