@@ -270,11 +270,6 @@ fn take_temperatures(
 fn drain(edit grid: Grid, heats: [Int]) -> Size {
   claim result == (old grid).cells.count(cell => has_melted(cell, heats))
   claim grid == drained(old grid, heats)
-  claim grid.cells.size == (old grid).cells.size
-  claim every index, was in (old grid).cells {
-    grid.cells[index] == if has_melted(was, heats) { Cell { ..was, matter: :air } } else { was }
-  }
-
   claim grid.cells.count(cell => cell.matter is :ice) + result
     == (old grid).cells.count(cell => cell.matter is :ice)
 
