@@ -10,13 +10,13 @@ test "the room's air follows a winding crack to an object" {
   expect is_center_reached("#####/#####/##A.#/###../#####")
 }
 
-test "it doesn't pass through a corner, insulation or the tray" {
+test "the room's air doesn't pass through a corner, insulation or the tray" {
   expect not is_center_reached("#.###/#.###/##A##/#####/#####")
   expect not is_center_reached("#.###/#.###/##.##/#####/#####")
   expect not is_center_reached("...../.%%%./.%A%./.%.%./.%.%.")
 }
 
-test "it reaches all that's at the top or a side of the drawing" {
+test "the room's air reaches all that's at the top or a side of the drawing" {
   expect find_reached(sketches.from_text("###/###"), :any_solid)
     == [true, true, true, true, false, true]
 }
@@ -27,7 +27,7 @@ test "a way to the room goes through air, insulation and objects, to the top or 
   expect is_center_reached("#####/#####/##A##/##.%B/#####", :ice)
 }
 
-test "it doesn't go by a corner, or out through the tray" {
+test "a way to the room doesn't go by a corner, or out through the tray" {
   expect not is_center_reached("#%###/#%###/##A##/#####/#####", :ice)
   expect not is_center_reached("#####/#####/##A##/##%##/#...#", :ice)
 }

@@ -179,7 +179,7 @@ test "heat follows the plain version through every melt and fall, until the ice 
   melt_beside_plain_version(setup.drawing(Conditions { cell_size, room, warm }))
 }
 
-test "so it does for each material, with every side warm and a hollow that opens" {
+test "heat follows the plain version for each material, with warm sides and a hollow that opens" {
   var drawn = sketches.drawing_of(
     sketches.from_text(".BB.../######/#A..##/#A###%/####.%/##.#.%"),
     Conditions { cell_size: 50 },

@@ -24,7 +24,7 @@ test "the status gives the time of the latest event" {
   expect status(:taken(at(90m), at(11h), at(12h)), none) == "taken 12:00:00"
 }
 
-test "with hours, it gives the day and clock" {
+test "with hours, the status gives the day and clock" {
   hours = Hours { opens: 600, closes: 1020, start: 510, night: 5 }
   expect status(:hidden, hours) == "hidden"
   expect status(:showing(at(35m)), hours) == "bare Day 1 09:05"

@@ -19,7 +19,7 @@ test "ice at a corner, or under an object, still holds it" {
   expect exhibit_of("A/#").fates[0] == :showing(start)
 }
 
-test "ice at the far end of the row doesn't" {
+test "ice at the far end of its row doesn't hold an object" {
   expect exhibit_of("..#/A.#").fates[0] == :free(start, start)
 }
 
@@ -163,7 +163,7 @@ test "every object appears and comes free just when a plain version says" (
   melt_beside_plain_version(sketches.from_scribble(marks))
 }
 
-test "so it does with any hours, and it's picked up just when the plain version says" (
+test "with any hours, an object appears, comes free and is picked up when a plain version says" (
   marks: sketches.Scribble,
   hours: Day?,
   collects: Bool,
@@ -172,7 +172,7 @@ test "so it does with any hours, and it's picked up just when the plain version 
 }
 
 // These have props and things that lie on them more often than scribbles do.
-test "so it is in three hundred piles of small finds, set out before opening" {
+test "three hundred piles of finds, set out before opening, are picked up as a plain version says" {
   var rng = random.new(1)
   for _ in 0..300 {
     var matter = List<Matter>()
@@ -190,7 +190,7 @@ type Wrapping = sketches.Mark where it is not :ice | :first_object
 
 // The first object is wrapped, so that no ice touches it. Around that is a ring of anything, and
 // then ice on all sides but the tray's.
-test "so does one that's wrapped in anything, inside a block" (
+test "an object that's wrapped in anything appears and comes free when a plain version says" (
   wrapping: [Wrapping; 8],
   ring: [sketches.Mark; 16],
 ) {

@@ -123,7 +123,7 @@ test "every fall agrees with a plain version, in whatever order the ice melts" (
 }
 
 // Pieces part and meet again more often in these than in scribbles.
-test "so does every fall of a thousand blocks that are mostly ice and insulation" {
+test "a thousand blocks that are mostly ice and insulation fall as a plain version says" {
   var rng = random.new(1)
   mix = [Matter.ice, :ice, :ice, :ice, :insulation, :insulation, :air, :air, :object(0)]
   for _ in 0..1000 {

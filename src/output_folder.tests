@@ -51,12 +51,25 @@ test "a shorter run removes the frames that are left over, and nothing else" wit
   })
 }
 
-test "a run that fails partway leaves no timeline beside its frames" with scenarios {
+test "a run that can't remove an earlier frame fails, and leaves no timeline" with scenarios {
   with_tool(() => {
     write_file("show/timeline.txt", "an old one")
     write_file("show/frame-0001.ppm/in-the-way", "")
     expect run_command("pair --out show --frames 2 --scale 1").exit_code == 3
     expect read_file("show/timeline.txt") is none
+  })
+}
+
+test "a run that fills the disk partway leaves no timeline beside its frames" with scenarios {
+  with_tool(() => {
+    options = "--frames 2 --scale 1 --until 1h"
+    expect run_command("pair --out whole {options}").exit_code == 0
+    first = time_lapse_in("whole").frames[0]
+
+    write_file("show/timeline.txt", "an old one")
+    main_host().edit_disk(disk => { disk.free_bytes = first.size * 3 / 2 })
+    expect run_command("pair --out show {options}").exit_code == 3
+    expect time_lapse_in("show") == TimeLapse { timeline: none, frames: [first] }
   })
 }
 

@@ -49,7 +49,7 @@ test "the middle of each cell shows what's in it, at any scale and all through a
   expect_each_cell_to_show(sketches.from_scribble(marks), scale)
 }
 
-test "so it does when one cell of anything is surrounded by anything else" {
+test "the middle of a cell shows what's in it, whatever surrounds it" {
   var matter = List.filled(9, each(sketches.Mark.all).matter)
   matter[4] = each(sketches.Mark.all).matter
   expect_each_cell_to_show(Grid.of(3, 3, matter), each(1, 5, 32))

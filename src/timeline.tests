@@ -71,7 +71,7 @@ test "a pearl appears and comes free when the ice opens on its oyster" with scen
     """
 }
 
-test "until then the pearl is hidden" with scenarios {
+test "a pearl is hidden until the ice opens on its oyster" with scenarios {
   expect timeline_of(pearl, "--until 2h") == """
     A pearl in an oyster
 
