@@ -1,3 +1,5 @@
+import ./sketches
+
 fn at(time: Duration) -> Milestone { Milestone { time, melted_ice: 0 } }
 
 // A track of 12 pixels for 12 hours, as a mark for each pixel's color.
@@ -25,7 +27,7 @@ test "the status gives the time of the latest event" {
 }
 
 test "with hours, the status gives the day and clock" {
-  hours = Hours { opens: 600, closes: 1020, start: 510, night: 5 }
+  hours = sketches.ten_to_five(start: 8h + 30m)
   expect status(:hidden, hours) == "hidden"
   expect status(:showing(at(35m)), hours) == "bare Day 1 09:05"
   expect status(:showing(at(90m)), hours) == "seen Day 1 10:00"

@@ -181,7 +181,7 @@ test "three hundred piles of finds, set out before opening, are picked up as a p
     }
 
     for object in 0..2 { matter[rng.below(20)] = :object(object) }
-    hours = Hours { opens: 600, closes: 1020, start: 540, night: 20 }
+    hours = sketches.ten_to_five(start: 9h, night: 20)
     melt_beside_plain_version(Grid.of(4, 5, matter), hours, collects: true)
   }
 }

@@ -1,6 +1,5 @@
 import ./drawing { WarmSides }
 import ./grid { Grid }
-import ./hours { Hours }
 import ./pictures { Picture, Sight }
 import ./sketches
 
@@ -17,25 +16,15 @@ const block = """
   ==========
   """
 
-// The red, green and blue at the middle of a cell.
-fn cell_color(drawn: Drawing, exhibit: Exhibit, x: Int, y: Int) -> (Int, Int, Int) {
-  cells = Layout(drawn, 5).cells
-  pixel_color(render(drawn, exhibit, 100h, 5), cells.x + x * 5 + 2, cells.y + y * 5 + 2)
-}
-
-fn pixel_color(picture: Canvas, x: Int, y: Int) -> (Int, Int, Int) {
-  bytes = picture.to_ppm()
-  at = bytes.size - 3 * picture.width * picture.height + 3 * (y * picture.width + x)
-  (bytes[at], bytes[at + 1], bytes[at + 2])
+fn picture_of(drawn: Drawing, exhibit: Exhibit) -> Picture {
+  Picture(render(drawn, exhibit, 100h, 5).to_ppm())
 }
 
 test "air is dark, ice is pale blue, foam is pink, and a hidden object is faint" {
   drawn = drawing.parse(block)
-  exhibit = Exhibit.new(drawn)
-  air = cell_color(drawn, exhibit, 9, 0)
-  ice = cell_color(drawn, exhibit, 1, 3)
-  foam = cell_color(drawn, exhibit, 9, 4)
-  ruby = cell_color(drawn, exhibit, 4, 3)
+  colors = picture_of(drawn, Exhibit.new(drawn)).cell_colors(6, 5)
+  rows = colors.chunks(10).list()
+  (air, ice, foam, ruby) = (rows[0][9], rows[3][1], rows[4][9], rows[3][4])
   expect air.2 < 90
   expect ice.2 > 180 and ice.2 > ice.0
   expect foam.0 > 150 and foam.0 > foam.2
@@ -46,13 +35,15 @@ test "at the end the object lies on the tray in its own color, and the basin has
   drawn = drawing.parse(block)
   var exhibit = Exhibit.new(drawn)
   basin = Layout(drawn, 5).basin
-  expect pixel_color(render(drawn, exhibit, 100h, 5), basin.x, basin.y + 9).2 < 90
+  expect picture_of(drawn, exhibit).rgb_at(basin.x, basin.y + 9).2 < 90
 
   exhibit.run_until(100h)
-  ruby = cell_color(drawn, exhibit, 4, 4)
+  colors = picture_of(drawn, exhibit).cell_colors(6, 5)
+  rows = colors.chunks(10).list()
+  ruby = rows[4][4]
   expect ruby.0 > 220 and ruby.1 == 0
-  expect cell_color(drawn, exhibit, 4, 1).2 < 90 and cell_color(drawn, exhibit, 1, 5).2 < 90
-  expect pixel_color(render(drawn, exhibit, 100h, 5), basin.x, basin.y + 9).2 > 150
+  expect rows[1][4].2 < 90 and rows[5][1].2 < 90
+  expect picture_of(drawn, exhibit).rgb_at(basin.x, basin.y + 9).2 > 150
 }
 
 test "any grid can be laid out at any scale, in a frame whose sizes are even" (
@@ -62,10 +53,6 @@ test "any grid can be laid out at any scale, in a frame whose sizes are even" (
   layout = Layout(sketches.drawing_of(sketches.from_scribble(marks)), scale)
   expect layout.width % 2 == 0 and layout.height % 2 == 0
   expect layout.cells.x >= margin and layout.basin.y + layout.basin.height < layout.height
-}
-
-fn picture_of(drawn: Drawing, exhibit: Exhibit) -> Picture {
-  Picture(render(drawn, exhibit, 100h, 5).to_ppm())
 }
 
 // The texture of an object changes its brightness by up to 8%.
@@ -155,7 +142,7 @@ test "while we're closed the heaters are dark, and they're lit again at opening"
 ) {
   var drawn = sketches.drawing_of(sketches.from_text("..../.##./.A#./.##%/.#B%"))
   drawn.warm_sides = heaters.warm_sides()
-  drawn.hours = Hours { opens: 600, closes: 1020, start: 599, night: 5 }
+  drawn.hours = sketches.ten_to_five(start: 9h + 59m)
   var exhibit = Exhibit.new(drawn)
   closed = picture_of(drawn, exhibit)
   expect closed.heaters(5, 5) == WarmSides {}
@@ -168,7 +155,7 @@ test "while we're closed the heaters are dark, and they're lit again at opening"
 test "a long title leaves room for CLOSED, and is cut alike by day and by night" {
   var drawn = sketches.drawing_of(sketches.from_text("#A.B"))
   drawn.title = "All that the winter left on the beach"
-  drawn.hours = Hours { opens: 600, closes: 1020, start: 599, night: 5 }
+  drawn.hours = sketches.ten_to_five(start: 9h + 59m)
   var exhibit = Exhibit.new(drawn)
   expect picture_of(drawn, exhibit).captions()[0]
     == "all that the winter left .. closed 0% melted day 1 09:59"

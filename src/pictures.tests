@@ -28,6 +28,11 @@ pub fn Picture.color_at(self, x: Int, y: Int) -> Int {
   Int(@bytes[at]) * 0x10000 + Int(@bytes[at + 1]) * 0x100 + Int(@bytes[at + 2])
 }
 
+pub fn Picture.rgb_at(self, x: Int, y: Int) -> (Int, Int, Int) {
+  color = @color_at(x, y)
+  (color >> 16, color >> 8 & 255, color & 255)
+}
+
 fn Picture.has_ink(self, x: Int, y: Int) -> Bool {
   color = @color_at(x, y)
   color == white or color == dim_ink
@@ -153,8 +158,7 @@ pub fn Picture.cell_colors(self, rows: Int, scale: Int) -> List<(Int, Int, Int)>
   var colors = List<(Int, Int, Int)>()
   for y in stand.y - rows * scale..stand.y by scale {
     for x in stand.x..stand.x + stand.width by scale {
-      color = @color_at(x + scale / 2, y + scale / 2)
-      colors.push((color >> 16, color >> 8 & 255, color & 255))
+      colors.push(@rgb_at(x + scale / 2, y + scale / 2))
     }
   }
 

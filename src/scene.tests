@@ -1,7 +1,6 @@
 import colors
 import ./drawing { Conditions }
 import ./frame
-import ./hours { Hours }
 import ./sketches
 
 test "every point of any scene has a color, even beyond its edges" (marks: sketches.Scribble) {
@@ -125,7 +124,7 @@ test "beside the grid only the rows' warm sides glow, and above it only the colu
 test "nothing glows while we're closed" (marks: sketches.Scribble, heaters: sketches.Heaters) {
   var drawn = sketches.drawing_of(sketches.from_scribble(marks))
   drawn.warm_sides = heaters.warm_sides()
-  drawn.hours = Hours { opens: 600, closes: 1020, start: 0, night: 5 }
+  drawn.hours = sketches.ten_to_five(start: 0h)
   expect Scene(drawn, Exhibit.new(drawn), 3).tiles.all(tile => tile.glow() == 0.0)
 }
 

@@ -1,6 +1,7 @@
 // Small grids for tests, written as rows of marks with a slash between them.
-import ./drawing { Conditions, Drawing, Object, WarmSides }
+import ./drawing { Celsius, Conditions, Drawing, Object, WarmSides }
 import ./grid { Grid, Matter }
+import ./hours { Hours }
 
 pub table Mark  | symbol: Str | matter: Matter {
   air           | "."         | :air
@@ -58,6 +59,11 @@ pub fn Heaters.warm_sides(self) -> WarmSides {
 
 fn lit(is_on: [Bool]) -> Set<Int> {
   Set.of(List.filled_by(is_on.size, at => Int(at)).filter(at => is_on[at]))
+}
+
+// Open from 10:00 to 17:00. The block is set out `start` after midnight.
+pub fn ten_to_five(start: Duration, night: Celsius = 5) -> Hours {
+  Hours { opens: 10 * 60, closes: 17 * 60, start: start.seconds() / 60, night }
 }
 
 // A plain version of the clock. It takes away whole days until it has the time of day.
