@@ -2,7 +2,7 @@
 // same_story.tests, skip_closed.tests and output_folder.tests run it in the same way.
 import file_details
 import server/scenarios { CommandResult, main_host, run_command, start_command, write_file }
-import ./folders { time_lapse_in }
+import ./folders { TimeLapse, time_lapse_in }
 import ./samples { pair, trio }
 
 // Runs `scene` on a machine that has the command and these four drawings.
@@ -26,6 +26,45 @@ pub fn timeline_of(drawn: Str, options: Str = "") -> Text {
 
   expect outcome.exit_code == 0 and outcome.stderr == ""
   outcome.stdout
+}
+
+test "README.md's first example runs as it's shown" with scenarios {
+  drawn = """
+    title: A coin and a shell
+    cell: 10 mm
+    C: metal #e3b040 Coin
+    S: shell Cockle
+    picture:
+        %%%%%%
+       ##########
+    >  ##CC######
+    >  ##CC##SS##
+    >  ######SS##
+       ##########
+    ================
+    """
+  with_tool(() => {
+    write_file("coin.txt", drawn)
+    outcome = run_command("coin.txt -o show --frames 3 --scale 8")
+    expect outcome == CommandResult {
+      stdout: """
+        A coin and a shell
+
+           Time  Melted  What happens
+        2:06:25     26%  Coin appears
+        2:19:15     30%  Cockle appears
+        3:50:20     78%  Coin comes free
+        4:50:45    100%  Cockle comes free
+        4:50:45    100%  The last of the ice melts
+
+        Cells of ice: 42 at the start, 42 melted, 0 still frozen.
+
+        """,
+    }
+
+    saved = time_lapse_in("show")
+    expect saved.frames.size == 3 and saved.timeline == outcome.stdout
+  })
 }
 
 test "saves the timeline, and frames that are evenly spaced from the start to the end"
@@ -78,6 +117,15 @@ test "each kind of failure has its own exit code" with scenarios {
     expect run_command("pair --scale 33").exit_code == 2
     expect run_command("pair --out typo").exit_code == 3
     expect run_command("--help").stdout.contains("usage")
+  })
+}
+
+test "more than 10,000 frames are refused, and nothing is saved" with scenarios {
+  with_tool(() => {
+    expect run_command("pair --out show --frames 10001")
+      == CommandResult { exit_code: 2, stderr: "thaw: --frames must be 2 to 10000 (see --help)\n" }
+
+    expect time_lapse_in("show") == TimeLapse { timeline: none, frames: [] }
   })
 }
 

@@ -201,6 +201,15 @@ test "the drawing isn't saved over on a disk that ignores case, as a Mac's does"
   })
 }
 
+test "the drawing isn't saved over in the working folder" with scenarios {
+  with_tool(() => {
+    write_file("timeline.txt", pair)
+    outcome = run_command("timeline.txt --out .")
+    expect outcome.exit_code == 3 and outcome.stderr.contains("saved over the drawing")
+    expect time_lapse_in(".") == TimeLapse { timeline: pair, frames: [] }
+  })
+}
+
 test "a run that's refused for the drawing's sake leaves the earlier time-lapse as it was"
     with scenarios {
   name = each("timeline.txt", "frame-0000.ppm", "frame-0001.ppm", "frame-0003.ppm")

@@ -1,6 +1,7 @@
 // The timelines that the command prints.
 import server/scenarios { CommandResult, run_command }
 import ./main { timeline_of, with_tool }
+import ./printouts { ending_of }
 import ./samples { coin_and_cockle, pearl, ten_to_two, two_days, two_days_timeline }
 
 test "prints the timeline" with scenarios {
@@ -411,4 +412,162 @@ test "a prop is picked up at opening, and what it held up falls" with scenarios 
     Cells of ice: 14 at the start, 14 melted, 0 still frozen.
 
     """
+}
+
+test "foam that's far away shields the ice as if it were close" with scenarios {
+  drawn = """
+    title: Foam far away
+    cell: 10 mm
+    C: metal Coin
+    picture:
+    %....................###....................%
+    %....................#C#....................%
+    %....................###....................%
+    =============================================
+    """
+  expect timeline_of(drawn) == """
+    Foam far away
+
+       Time  Melted  What happens
+    2:39:00     75%  Coin appears
+    2:45:20    100%  Coin comes free
+    2:45:20    100%  The last of the ice melts
+
+    Cells of ice: 8 at the start, 8 melted, 0 still frozen.
+
+    """
+
+  close = "cell: 10 mm\nC: metal Coin\npicture:\n%.###.%\n%.#C#.%\n%.###.%\n======="
+  expect timeline_of(close).lines()[1..] == timeline_of(drawn).lines()[1..]
+}
+
+test "warm air comes from the picture's edge, and reaches ice that falls behind its arrow"
+    with scenarios {
+  drawn = """
+    title: Behind the arrow
+    cell: 10 mm
+    warm: 90 C
+    picture:
+    .###..
+    .###..
+    ......
+    .....>
+    ======
+    """
+  expect timeline_of(drawn) == """
+    Behind the arrow
+
+       Time  Melted  What happens
+    1:11:45    100%  The last of the ice melts
+
+    Cells of ice: 6 at the start, 6 melted, 0 still frozen.
+
+    """
+}
+
+test "a find is picked up through a hole that's narrower than it is" with scenarios {
+  drawn = """
+    title: A narrow shaft
+    cell: 10 mm
+    collect: yes
+    C: metal Coin
+    picture:
+    #####.#####
+    #####.#####
+    ##.......##
+    ##..CCC..##
+    ##..CCC..##
+    ===========
+    """
+  expect timeline_of(drawn) == """
+    A narrow shaft
+
+       Time  Melted  What happens
+    0:00:00      0%  Coin appears
+    0:00:00      0%  Coin comes free
+    0:00:00      0%  Coin is picked up
+    3:48:55    100%  The last of the ice melts
+
+    Cells of ice: 32 at the start, 32 melted, 0 still frozen.
+
+    """
+}
+
+test "a word that starts with # is a color just after the material, and then part of the name"
+    with scenarios {
+  drawn = """
+    title: Names and colors
+    cell: 10 mm
+    A: stone #204518 Ammonite
+    P: wood #e3b040 #2 pencil
+    picture:
+    #####
+    #A#P#
+    #####
+    =====
+    """
+  expect timeline_of(drawn) == """
+    Names and colors
+
+       Time  Melted  What happens
+    1:55:15     38%  #2 pencil appears
+    1:55:55     46%  Ammonite appears
+    2:44:10    100%  Ammonite comes free
+    2:44:10    100%  #2 pencil comes free
+    2:44:10    100%  The last of the ice melts
+
+    Cells of ice: 13 at the start, 13 melted, 0 still frozen.
+
+    """
+}
+
+test "a freezing night can undo each day's melt in large cells" with scenarios {
+  drawn = """
+    title: Large cells
+    cell: 20 mm
+    open: 10:00 to 12:00
+    night: -5 C
+    C: metal Coin
+    picture:
+    ###
+    #C#
+    ###
+    ===
+    """
+  expect timeline_of(drawn, "--until 50h") == """
+    Large cells
+
+        Time        Clock  Melted  What happens
+     2:00:00  Day 1 12:00      0%  The doors close
+    24:00:00  Day 2 10:00      0%  The doors open
+    26:00:00  Day 2 12:00      0%  The doors close
+    48:00:00  Day 3 10:00      0%  The doors open
+    50:00:00  Day 3 12:00      0%  The doors close
+    50:00:00  Day 3 12:00      0%  Time is up
+
+    Coin is still hidden.
+    Seen by visitors: appearances 0 of 0, releases 0 of 0.
+    Cells of ice: 8 at the start, 0 melted, 8 still frozen.
+
+    """
+}
+
+test "in smaller cells, a block that freezing nights would keep whole is gone on day 4"
+    with scenarios {
+  drawn = """
+    cell: 10 mm
+    open: 10:00 to 12:00
+    night: -5 C
+    C: metal Coin
+    picture:
+    ######
+    ######
+    ##CC##
+    ##CC##
+    ######
+    ######
+    ======
+    """
+  ending = ending_of(timeline_of(drawn))
+  expect ending.what == "The last of the ice melts" and ending.caption().starts_with("day 4 ")
 }
