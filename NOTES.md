@@ -54,7 +54,6 @@
 - If `start` and `night` are both given without `open`, the earlier line is the one that's reported.
 - Temperatures are whole degrees from -200 C to 200 C, and the ice starts at 0 C or below.
 - A drawing with no ice, or with an object that's missing or in several parts, is refused.
-- `--frames` is from 2 to 10,000.
 - An earlier run's frames are removed even if they're read-only, and new frames don't take their
   permissions. If one of them is the drawing, none is removed.
 - `--skip-closed` goes by a frame's heading, and so by the last whole step before its moment. Only

@@ -1,60 +1,70 @@
 # What the Ice Lets Go
 
-`thaw` melts a drawing of a block of ice with objects frozen inside. It predicts when each object
-first appears and when it comes free, and saves the melt as a time-lapse of PPM frames.
+A science center freezes small finds in a block of ice, and lets visitors watch them emerge. `thaw`
+is a command for the person who plans that exhibit. You draw a cross-section of the block as text,
+and it predicts when each find first appears and when it comes free. It can also save the melt as a
+time-lapse. The times haven't been compared with a real block, so treat them as a guide.
 
-    stet build -o tmp/thaw
-    tmp/thaw examples/beach.txt                  # prints the timeline
-    tmp/thaw examples/beach.txt --out tmp/beach  # also saves the frames and timeline.txt
+## A first melt
 
-| Option | Meaning |
-|-|-|
-| `--out FOLDER` | Save frame-0000.ppm and so on, and timeline.txt. An earlier run's are removed first. |
-| `--frames N` | How many frames, evenly spaced from the start to the end. The default is 60, of about 1.6 MB each. |
-| `--skip-closed` | Leave out the frames at which we're closed, except the last. See "The visitors' day", below. |
-| `--scale N` | Pixels for each cell, from 1 to 32. By default the scene fits in 800 by 480. |
-| `--until TIME` | Stop after this long, as in `8h30m`, even if there's ice left. The default is a week. |
+Run these lines in the project's folder. They build the command, write a drawing and melt it. The
+drawing has a coin and a shell in ice (`#`), with foam (`%`) on top, warm air (`>`) on the left and
+a tray (`=`) below.
 
-It exits with 1 for a mistake in the drawing, 2 for a wrong option or a drawing that can't be read,
-and 3 if the output can't be saved.
+```sh
+stet build -o tmp/thaw
+cd tmp
+cat > coin.txt <<'END'
+title: A coin and a shell
+cell: 10 mm
+C: metal #e3b040 Coin
+S: shell Cockle
+picture:
+    %%%%%%
+   ##########
+>  ##CC######
+>  ##CC##SS##
+>  ######SS##
+   ##########
+================
+END
+./thaw coin.txt -o show --frames 3 --scale 8
+```
 
-The program may read only what its command line names, and write only in the `--out` folder. So it
-won't follow a link out of that folder, even to the drawing. If today.txt is a link to a drawing
-elsewhere, `thaw today.txt --out .` exits with 2 and changes nothing, and so it does for a drawing
-in a linked folder there. Give the drawing's own path, or another folder, as in `--out show`.
+The last line prints this timeline:
 
-A run that's stopped, even by a kill, a full disk or a power cut, leaves the first few frames of one
-run, or none. timeline.txt is there only beside all of its own frames.
+```text
+A coin and a shell
 
-## A drawing
+   Time  Melted  What happens
+2:06:25     26%  Coin appears
+2:19:15     30%  Cockle appears
+3:50:20     78%  Coin comes free
+4:50:45    100%  Cockle comes free
+4:50:45    100%  The last of the ice melts
 
-    title: A coin and a shell
-    cell: 10 mm
-    C: metal #e3b040 Coin
-    S: shell Cockle
-    picture:
-        %%%%%%
-       ##########
-    >  ##CC######
-    >  ##CC##SS##
-    >  ######SS##
-       ##########
-    ================
+Cells of ice: 42 at the start, 42 melted, 0 still frozen.
+```
 
-Its timeline is:
+It also saves the timeline as show/timeline.txt, beside three pictures in the PPM format,
+frame-0000.ppm to frame-0002.ppm. They show the start, the middle and the end of the melt. There are
+two larger drawings to try in examples/.
 
-    A coin and a shell
+## What a frame shows
 
-       Time  Melted  What happens
-    2:06:25     26%  Coin appears
-    2:19:15     30%  Cockle appears
-    3:50:20     78%  Coin comes free
-    4:50:45    100%  Cockle comes free
-    4:50:45    100%  The last of the ice melts
+The heading at the top gives the title, how much of the ice has melted, and the time. Below it is
+the scene, in which the block stands on its tray and an orange heater marks each warm side. The
+water drains into a basin under the tray.
 
-    Cells of ice: 42 at the start, 42 melted, 0 still frozen.
+At the bottom, each find has a *lane*, which is a row with its name, a bar and its status. The bar
+grows as time goes by. It's dim while the find is hidden, takes the find's color when it appears,
+and ends in a white mark when it comes free. The status says HIDDEN, or else SEEN or FREE and when.
 
-Each character is one square cell, so the block looks taller in an editor than in the frames.
+## Drawing a block
+
+A drawing lists its settings and its objects, which are the finds. Then it has a line that says
+`picture:`, and the picture. Each character there is one square cell, so the block looks taller in
+an editor than in the frames.
 
 | Mark | Meaning |
 |-|-|
@@ -84,9 +94,35 @@ A line there that starts with `//` is a comment, and these settings are optional
 An object that's given no color takes one by its place in the list. Each of the first twelve places
 has its own, and then they repeat, so the thirteenth looks like the first.
 
-Each example's timeline takes about a second. A block of 120 by 80 cells takes 13 s, and one of 200
-by 150 nearly two minutes. Saving frames melts the block a second time. If it's too cold for the ice
-to melt, a run goes on until `--until`, and a week takes half a minute for 20 by 20 cells of 1 mm.
+### Choosing the size of a cell
+
+Events that are close together can swap when the size changes. If their order matters, draw the
+block again in smaller cells and compare.
+
+A cell keeps its water until all of it has melted, so with large cells a freezing night can undo
+each day's melt. Take a block 6 cm square with a coin in its middle, on show from 10:00 to 12:00
+and kept at -5 C for the rest of the day. Drawn as 3 by 3 cells of 20 mm, it stays at 0% melted.
+Drawn as 6 by 6 cells of 10 mm, it's gone on day 4.
+
+More cells take longer to work out. Each example's timeline takes about a second, a block of 120 by
+80 cells takes 13 s, and one of 200 by 150 nearly two minutes. Saving frames melts the block a
+second time. If it's too cold for the ice to melt, a run goes on until its time is up, and a week
+takes half a minute for 20 by 20 cells of 1 mm.
+
+## Options
+
+With no options, `thaw DRAWING` only prints the timeline.
+
+| Option | Meaning |
+|-|-|
+| `--out FOLDER` or `-o FOLDER` | Save frame-0000.ppm and so on, and timeline.txt. An earlier run's are removed first. |
+| `--frames N` | How many frames, from 2 to 10,000, evenly spaced from the start to the end. The default is 60, of about 1.6 MB each. |
+| `--skip-closed` | Leave out the frames at which the center is closed, except the last. See "The visitors' day", below. |
+| `--scale N` | Pixels for each cell, from 1 to 32. By default the scene fits in 800 by 480. |
+| `--until TIME` | Stop after this long, as in `8h30m`, even if there's ice left. The default is a week. |
+
+The command exits with 1 for a mistake in the drawing, 2 for a wrong option or a drawing that can't
+be read, and 3 if the output can't be saved.
 
 ## When an object appears and comes free
 
@@ -102,6 +138,9 @@ A drawing can't say whether a wrapping could be opened. So a pearl can come free
 does, and a coin in foam is free at 0:00:00 if the foam reaches the room from the start.
 
 ## The visitors' day
+
+A melt can outlast a day's opening hours. These settings say when we, the center, are open, so that
+the timeline can tell what visitors will see and what they'll miss.
 
 | Setting | Meaning | Without it |
 |-|-|-|
@@ -173,73 +212,53 @@ line is printed after the timeline, and isn't in timeline.txt. For the two days 
 
 Without `open`, nothing is left out. Without `--out`, the option does nothing.
 
-## What's proved, and what's tested
+## The output folder
 
-These are proved of the melt:
+A run that's stopped, even by a kill, a full disk or a power cut, leaves the first few frames of one
+run, or none. timeline.txt is there only beside all of its own frames. On a disk that has no locks,
+don't save to one folder from two runs at once, since they could mix their frames.
 
-- Every cell of the original ice is counted as either still frozen or melted.
-- Just the ice that has taken in enough heat melts. Nothing leaves the scene but melted ice and
-  finds that are picked up.
-- No object appears or comes free while ice seals it in. That it appears just when the room's air
-  reaches it is only tested.
-- An object comes free only when no ice touches it, even at a corner, and as soon as that's true and
-  it isn't sealed in.
-- An object appears, comes free and is picked up in that order, or at the same moment. Each time is
-  noted as it happens, and never changes.
-- A find is picked up only with `collect: yes`, while we're open, when it has come free and no ice
-  touches it. All such finds go together, and whole, as soon as the room's air is found to reach
-  them. Finding where the air reaches is only tested.
-- Whatever has no connection to the tray falls before melting continues, even after a pickup.
-  Whatever has one stays where it is.
-- Things fall straight down, and a fall breaks no piece of ice, object or insulation.
-- Heat that passes between cells is neither made nor lost. All other heat is traded with something
-  at the temperature of the room, the warm sides or the night.
-- Heat flows by the block's present shape and the drawn settings. None goes to or from a cell of
-  air, ice that has drained away or a find that has been picked up.
-- While we're closed, all warm sides are off, and everything around the block is at the night's
-  temperature. A whole step of time is open or closed by the clock at its start, and each opening
-  and closing is noted.
-- The melt never goes past `--until`, and stops at an earlier step only if no ice is left.
+The program may read only what its command line names, and write only in the `--out` folder. So it
+won't follow a link out of that folder, even to the drawing. If today.txt is a link to a drawing
+elsewhere, `thaw today.txt --out .` exits with 2 and changes nothing, and so it does for a drawing
+in a linked folder there. Give the drawing's own path, or another folder, as in `--out show`.
 
-These are proved of the output:
+## What's proved, and what's only tested
 
-- The timeline that a successful run prints and saves depends only on the drawing and `--until`, so
-  `--skip-closed` never changes it.
-- The part that saves the frames, if it succeeds, has saved every one at which we're open and the
-  last one, and without `--skip-closed` the others too. Each is the same picture with the option or
-  without. They're numbered in order from 0 with no gaps, and it saves no others and removes
-  nothing. That a run gives that part the right folder, melt and options, and then leaves the frames
-  alone, is only tested.
-- The part that clears the folder removes only frames and timeline.txt, and has finished before
-  anything is saved. That it removes them all, and from the last frame down, is only tested.
-- No file is replaced or removed until the disk has said that it isn't the drawing.
+`stet prove --thorough` proves these for every drawing:
 
-The proofs don't rule out a crash. They also take some of the program's own answers on trust, such
-as which cell holds which, whether we're open, and how a frame is painted or a timeline is written.
-So these are only tested:
+- Every cell of the original ice is counted as frozen or melted, and just the ice that has taken in
+  enough heat melts. Nothing else leaves the scene but finds that are picked up.
+- Heat flows by the block's present shape, and is neither made nor lost between cells. All other
+  heat is traded at the temperature of the room or the warm sides, or while we're closed, the night.
+- Just what has no connection to the tray falls, straight down and whole, before melting continues.
+- No object appears or comes free while it's sealed in. It comes free just when no ice touches it
+  and it isn't sealed in. Its appearance, release and pickup are noted in that order, as they
+  happen, and never change. Each opening and closing is noted too.
+- A find is picked up only with `collect: yes`, while we're open, when it's free and no ice touches
+  it. All such finds go together, as soon as the room's air is found to reach them.
+- The melt never goes past `--until`, and stops at an earlier step only if no ice is left. The
+  timeline that a successful run prints and saves depends only on the drawing and `--until`.
+- The part that saves frames, if it succeeds, has saved just those that the options call for, always
+  with the last, and numbered with no gaps. `--skip-closed` changes no picture.
+- The part that clears the folder removes only frames and timeline.txt, before anything is saved. No
+  file is replaced or removed until the disk has said that it isn't the drawing.
 
-| What | How |
-|-|-|
-| What each cell trades heat with, how fast each material and surface passes heat, and the temperature that a cell's heat gives it | Against a plain version with its own figures, on generated blocks, materials and warm sides, in each shape of a melt |
-| The heat of melting, the ice's starting temperature, and the length of a step | Against times and amounts worked out by hand |
-| That nothing gets warmer or colder than its surroundings, and that a melt in a warm room ends | On generated blocks. The length of a step is also tried for every cell size and pair of materials |
-| Which cell holds which, when the room's air reaches an object, and that a run notes only what its steps do | Against plain versions, on generated blocks, all through a melt |
-| When we're open, and the day and clock | By examples at each boundary, and against a plain clock with generated hours, through whole melts with their pickups |
-| That the frames and the timeline tell the same story | One drawing's saved frames are read back from their pixels. Their captions, lanes, ice and water are compared with the printed timeline. So are the captions of a pearl in an oyster and of the two days above, and the closed stretches of another drawing |
-| That the last frame's moment is the one at which the timeline ends | By reading its heading back, with generated hours and options |
-| That `--skip-closed` leaves out just the frames before the last whose heading says CLOSED, and its "Frames:" line | By reading the headings back, with generated hours, and comparing the files with those of a run without it |
-| That a lane says SEEN only for an appearance that the timeline counts as seen | By reading the lanes back, with generated hours |
-| That signs are shown as themselves | Each is read back from a title and a lane |
-| The objects' colors and frost, and the heaters and their glow | By reading colors back, with generated warm sides for the heaters and the glow, open and closed |
-| That the twelve colors are easy to tell apart | By measuring each against the others, the ice and the foam, for normal color vision |
-| That the middle of each cell is painted as what's in it | On generated blocks and scales, all through a melt |
-| That a folder's frames are all from one run, with no gaps, and that a timeline is only ever beside all of its own | With simulated kills, power cuts and disk faults, and with two runs at once |
-| Reading the drawing and the options, the timeline's text, the frames' moments and the files' names | By examples, and on damaged drawings |
+The proofs don't rule out a crash, since overflow and indexes are checked at run time. They also
+take some of the program's own answers on trust. So these are only tested, by
+`stet test --thorough --scripts`:
 
-The generated blocks have 4 by 5 cells, or 7 by 6 around a wrapped object. Scripts melt the two
-examples and a block of 120 by 80, and check that everything melts and comes free. Another melts the
-beach block by the visitors' day, with `--skip-closed` and without, and one tries linked drawings
-and folders that end in `/.`. Nothing checks the textures, the shading or the falling drops.
-Overflow and indexes are checked at run time.
+- How fast heat flows, which cell holds which, where the room's air reaches and so when a find
+  appears, and when we're open are compared with plain versions, on small generated blocks. Those
+  also test that nothing gets warmer or colder than its surroundings, and that a warm melt ends. A
+  few times and amounts of heat are worked out by hand.
+- Frames are read back from their pixels. That tests their captions, lanes, colors, heaters, ice and
+  water, and that they tell the timeline's story and end where it does.
+- Whole runs test that frames are saved with the right folder, melt and options. Simulated kills,
+  power cuts, disk faults and overlapping runs test that a folder holds just one run's frames.
+- Reading drawings and options, the timeline's text, the frames' moments and the files' names are
+  tested by examples. Scripts try the built command on examples/, a block of 120 by 80, and links.
 
-The times haven't been compared with a real block. NOTES.md says what the model assumes.
+Nothing checks the textures, the shading or the falling drops.
+
+NOTES.md lists the rules that must always hold, and says what the model assumes.
