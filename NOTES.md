@@ -30,8 +30,8 @@
   one of its sides from the start. Ice carries all that's frozen to it. An object carries itself and
   ice. Insulation carries only insulation, so a block slides down a wall of it, and doesn't stick to
   it again. Corners hold nothing. Balance is ignored, so pieces fall straight down and never tip.
-- The times come from handbook values, and all metal conducts as stainless steel does. Trust
-  the order more than the clock.
+- The times come from handbook values, and all metal conducts as stainless steel does. Trust the
+  order more than the clock, except for events that are close together.
 - The cross-section is a slice of a long block, so no heat comes in at its front or back.
 - Air stores no heat. Each surface trades heat with the first thing that's straight in front of it,
   and a little with the room if the room's air can get into the gap. Distance doesn't count, so

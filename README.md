@@ -59,6 +59,7 @@ water drains into a basin under the tray.
 At the bottom, each find has a *lane*, which is a row with its name, a bar and its status. The bar
 grows as time goes by. It's dim while the find is hidden, takes the find's color when it appears,
 and ends in a white mark when it comes free. The status says HIDDEN, or else SEEN or FREE and when.
+Opening hours and pickups add to this, as "The visitors' day" says below.
 
 ## Drawing a block
 
@@ -235,8 +236,8 @@ in a linked folder there. Give the drawing's own path, or another folder, as in 
 - No object appears or comes free while it's sealed in. It comes free just when no ice touches it
   and it isn't sealed in. Its appearance, release and pickup are noted in that order, as they
   happen, and never change. Each opening and closing is noted too.
-- A find is picked up only with `collect: yes`, while we're open, when it's free and no ice touches
-  it. All such finds go together, as soon as the room's air is found to reach them.
+- A find is picked up only with `collect: yes`, while we're open, when it has come free and no ice
+  touches it. All such finds go together, as soon as the room's air is found to reach them.
 - The melt never goes past `--until`, and stops at an earlier step only if no ice is left. The
   timeline that a successful run prints and saves depends only on the drawing and `--until`.
 - The part that saves frames, if it succeeds, has saved just those that the options call for, always
