@@ -100,38 +100,24 @@ fn is_start_of_one(left: TimeLapse, wholes: [TimeLapse]) -> Bool {
   wholes.any(whole => left.frames == whole.frames.first_items(left.frames.size))
 }
 
-// Runs `later` over what `earlier` saved, with kills and disk faults, and then cuts the power.
-// Whatever fails, the frames have to be all from one run, with no gaps. A timeline may only be
-// beside all of its own frames, and a run that says it succeeded has to have saved everything.
-fn expect_no_fault_to_mix(earlier: Str, later: Str) {
-  wholes = whole_time_lapses([later, earlier])
-  outcome = simulate(() => run_command(later))
-  expect is_start_of_one(time_lapse_in("show"), wholes)
+// The first of its three frames is left out, so it saves one fewer than the long run does.
+const early = "cell: 20 mm\nopen: 10:00 to 17:00\nstart: 9:45\npicture:\n#\n="
+const skipping_run = "early --out show --frames 3 --scale 1 --until 1h --skip-closed"
 
-  power_loss()
-  left = time_lapse_in("show")
-  expect is_start_of_one(left, wholes)
-  expect left.timeline is none or wholes.has(left)
-  expect outcome.exit_code != 0 or left == wholes[0]
-}
-
-test "whatever fails, a shorter time-lapse isn't mixed with the one that it replaces"
+test "whatever fails, a folder has the first frames of one run, and a timeline only with them all"
     with scenarios {
-  with_tool(() => expect_no_fault_to_mix(earlier: long_run, later: short_run))
-}
-
-test "whatever fails, a longer time-lapse isn't mixed with the one that it replaces"
-    with scenarios {
-  with_tool(() => expect_no_fault_to_mix(earlier: short_run, later: long_run))
-}
-
-// The first of its three frames is left out, so it saves one fewer than the long run did.
-test "whatever fails, a time-lapse with frames left out isn't mixed with the one that it replaces"
-    with scenarios {
+  (earlier, later) = each((long_run, short_run), (short_run, long_run), (long_run, skipping_run))
   with_tool(() => {
-    write_file("early", "cell: 20 mm\nopen: 10:00 to 17:00\nstart: 9:45\npicture:\n#\n=")
-    skipping_run = "early --out show --frames 3 --scale 1 --until 1h --skip-closed"
-    expect_no_fault_to_mix(earlier: long_run, later: skipping_run)
+    write_file("early", early)
+    wholes = whole_time_lapses([later, earlier])
+    outcome = simulate(() => run_command(later))
+    expect is_start_of_one(time_lapse_in("show"), wholes)
+
+    power_loss()
+    left = time_lapse_in("show")
+    expect is_start_of_one(left, wholes)
+    expect left.timeline is none or wholes.has(left)
+    expect outcome.exit_code != 0 or left == wholes[0]
   })
 }
 
